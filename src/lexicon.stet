@@ -1,0 +1,163 @@
+// The English that the penguins know. They guess at the rest, in words.stet.
+
+pub type Kind = person | creature | food | place | time | thing | feeling | state
+pub type Mood = plain | heavy | glad
+
+pub table Pronoun | subject: Str | object: Str {
+  she             | "she"        | "her"
+  he              | "he"         | "him"
+  they            | "they"       | "them"
+  it              | "it"         | "it"
+}
+
+// `form` is how the word goes into a mended rumour. A feeling or a state has to follow "is".
+pub data Entry { kind: Kind, form: Text, mood: Mood = :plain, pronoun: Pronoun = :it }
+
+const women = """
+  sister mother mum mom mummy mama daughter wife aunt auntie niece grandmother grandma granny gran
+  nan girlfriend girl woman lady queen
+  """
+const men = """
+  brother father dad daddy papa son husband uncle nephew grandfather grandpa grandad boyfriend boy
+  man king
+  """
+const other_people = """
+  friend partner mate cousin parent family child children kid baby twin neighbour neighbor boss
+  teacher doctor nurse dentist landlord colleague student stranger people men women roommate
+  flatmate manager captain sailor scientist
+  """
+const creatures = """
+  dog puppy cat kitten horse rabbit bird crow owl duck hen goat sheep cow pig fox wolf bear mouse
+  mice spider bee hamster tortoise whale seal orca shark skua petrel penguin chick egg
+  """
+const foods = """
+  soup bread toast butter cheese cake pie biscuit cookie chocolate tea coffee milk wine beer rice
+  noodles pasta pizza curry stew dumpling pancake sandwich apple banana peach plum lemon onion
+  garlic potato tomato jam honey chips fish krill squid herring breakfast lunch dinner supper food
+  """
+const places = """
+  home house kitchen garden bedroom attic room flat apartment porch office work school college
+  hospital church library shop market pub cafe station airport city town village street road bridge
+  park farm field forest woods hill mountain valley river lake sea ocean beach shore harbour island
+  desert sky cave
+  """
+const times = """
+  morning evening night dawn spring summer autumn winter week weekend month year birthday wedding
+  funeral holiday childhood deadline exam
+  """
+const things = """
+  ice snow wind rain storm blizzard sun moon star fire light water stone tree flower song music
+  piano guitar voice name story letter book photograph ring key door window bed table chair kettle
+  stove lamp clock coat hat shoe sock feet hand heart hair car bike bicycle boat ship train phone
+  computer radio money rent job secret promise string ceiling building meeting wing number
+  """
+
+// In these three lists, "a/b=c" says that the words a and b both go into a rumour as c.
+const heavy_feelings = """
+  miss/misses/missed/missing=missing lose/loses/losing/lost=lost die/dies/died/dead/death=gone gone
+  dying forget/forgets/forgot/forgotten=forgotten cry/cries/cried/crying/tears=crying
+  break/breaks/broke/broken=broken afraid/fear/fears=afraid scared frightened terrified
+  worry/worries/worried=worried anxious nervous sad unhappy miserable lonely alone homesick tired
+  exhausted stressed sick/ill=ill hurt/hurts/pain=hurt cold freezing hungry starving angry furious
+  hate/hates/hated=hated sorry/regret=sorry ashamed jealous bored grieving depressed
+  argue/argued/fight/fought=quarrelling fail/failed=failing divorced fired
+  """
+const glad_feelings = """
+  love/loves/loved/adore=in_love like/likes/liked/enjoy/enjoyed=well_liked happy glad proud excited
+  hope/hopes/hoped/hoping=hoping laugh/laughs/laughed/laughing=laughing smile/smiled=smiling warm
+  safe brave beautiful lovely wonderful lucky marry/married=married win/wins/won=winning delicious
+  """
+const states = """
+  wait/waits/waited=waiting sing/sings/sang/sung=singing dance/dances/danced=dancing
+  sleep/sleeps/slept/asleep=asleep sleepy wake/woke/awake=awake dream/dreams/dreamed/dreamt=dreaming
+  swim/swims/swam=swimming run/runs/ran=running walk/walks/walked=walking fly/flies/flew=flying
+  fall/falls/fell/fallen=falling eat/eats/ate/eaten=eating drink/drinks/drank=drinking
+  cook/cooks/cooked=cooking bake/bakes/baked=baking read/reads=reading write/writes/wrote=writing
+  play/plays/played=playing drive/drives/drove=driving ride/rides/rode=riding sit/sits/sat=sitting
+  stand/stands/stood=standing live/lives/lived=living grow/grows/grew=growing
+  hide/hides/hid/hidden=hiding leave/leaves/left=leaving move/moves/moved=moving
+  call/calls/called=calling teach/teaches/taught=teaching learn/learns/learnt=learning
+  find/finds/found=found steal/steals/stole/stolen=stolen buy/buys/bought=bought sell/sold=sold
+  build/builds/built=built catch/catches/caught=caught need/needs/needed=needed
+  remember/remembers/remembered=remembered burn/burns/burnt=burning smell/smells=smelling
+  old young new big small little tiny huge tall long loud quiet slow fast late early hot wet dry
+  dark bright red blue green yellow black white rich poor busy strange funny silly clever stupid
+  bad terrible awful empty heavy soft sweet alive real
+  """
+
+// Words that carry nothing through the wind.
+const small_words = """
+  a an the this that these those my our your his her its their some any every each no another other
+  i we you he she it they me us him them mine ours yours hers theirs myself yourself himself herself
+  itself ourselves themselves somebody someone something somewhere anybody anyone anything nobody
+  nothing everybody everyone everything who whom whose what which when where why how whatever
+  am is are was were be been being do does did done doing have has had having can cannot could will
+  would shall should may might must ought im ive dont doesnt didnt cant wont isnt wasnt thats whats
+  youre shes hes theyre and or but so if because as than then though although while until since of
+  in on at to from with without by for about into onto over under up down out off through across
+  around round near behind between after before against along away back here there not never always
+  often sometimes usually ever once twice again still just only even also too very quite rather much
+  many more most less few lot lots bit all both either enough almost already yet now soon ago today
+  tonight tomorrow yesterday day days time times last next first same own such way kind sort thing
+  things stuff one two three four five six seven eight nine ten hundred yes yeah yep nope oh ah um
+  hm hmm ha haha lol ok okay alright well please thanks thank hello hi hey bye goodbye maybe perhaps
+  go goes went going gonna get gets got getting make makes made making take takes took taken taking
+  come comes came coming give gives gave given put puts keep keeps kept let lets say says said
+  saying tell tells told telling ask asked talk talking know knows knew think thinks thought
+  thinking mean means meant see sees saw seen look looks looked hear heard feel feels felt feeling
+  seem seems want wants wanted wanna wish use used try tried trying happen happened guess suppose
+  believe sounds good fine nice great best better favourite favorite right wrong true sure else
+  whole anyway anymore instead together called named
+  """
+
+const small = Set.of(small_words.words().map(word => "{word}"))
+const entries = all_entries()
+
+fn all_entries() -> Map<Text, Entry> {
+  var known = Map<Text, Entry>()
+  add(edit known, women, :person, pronoun: :she)
+  add(edit known, men, :person, pronoun: :he)
+  add(edit known, other_people, :person, pronoun: :they)
+  add(edit known, creatures, :creature)
+  add(edit known, foods, :food)
+  add(edit known, places, :place)
+  add(edit known, times, :time)
+  add(edit known, things, :thing)
+  add(edit known, heavy_feelings, :feeling, mood: :heavy)
+  add(edit known, glad_feelings, :feeling, mood: :glad)
+  add(edit known, states, :state)
+  known
+}
+
+fn add(
+  edit known: Map<Text, Entry>,
+  list: Str,
+  kind: Kind,
+  mood: Mood = :plain,
+  pronoun: Pronoun = :it,
+) {
+  for item in list.words() {
+    (spellings, form) = item.cut('=')
+    for spelling in spellings.split('/') {
+      known[spelling] = Entry { kind, form: (form else spelling).replace("_", " "), mood, pronoun }
+    }
+  }
+}
+
+pub fn is_small(word: Str) -> Bool { small.has(word) }
+
+// Takes a word in lower case. The plural of a noun finds the noun.
+pub fn look_up(word: Str) -> Entry? {
+  if entries.get(word) is some(entry) { return entry }
+  for (ending, singular) in [("s", ""), ("es", ""), ("ies", "y")] {
+    stem = word.strip_suffix(ending) else continue
+    if entries.get("{stem}{singular}") is some(entry) and entry.kind.is_noun() { return entry }
+  }
+
+  none
+}
+
+pub fn Kind.is_noun(self) -> Bool { self is not (:feeling | :state) }
+
+expect look_up("babies")?.form == "baby" and look_up("peaches")?.kind == :food
+expect look_up("loved")?.form == "in love" and look_up("mortgage") is none

@@ -1,0 +1,211 @@
+// Picks out the words of a remark that a penguin might hold on to.
+import unicode
+import ./lexicon { Entry, Kind, Mood, Pronoun }
+
+// Whether a noun is "somebody's sister", "the sea" or just "Anna".
+pub type Article = owned | the | bare
+
+pub data Word {
+  spelling: Text,  // as it was heard
+  meaning: Entry,
+  article: Article = :the,
+  is_plural: Bool = false,
+  is_denied: Bool = false,    // It came after a "not".
+  is_borrowed: Bool = false,  // A penguin supplied it from his own memories.
+}
+
+// Something that can be said, with its telling words in the order that they come.
+pub data Wording { text: Text, words: List<Word> }
+
+pub fn Word.is_noun(self) -> Bool { @meaning.kind.is_noun() }
+
+pub fn Word.pronoun(self) -> Pronoun {
+  if @is_plural { :they } else { @meaning.pronoun }
+}
+
+pub fn Wording.has_mood(self, mood: Mood) -> Bool {
+  @words.any(word => word.meaning.mood == mood and not word.is_denied)
+}
+
+// What the words so far lead a listener to expect next.
+type Cue = opening | anything | my_noun | noun | verb | quality | whereabouts
+
+table cue_after(word: Str) -> Cue? {
+  "my" or "our"                    => :my_noun
+  "a" or "an" or "the" or "your" or "his" or "her" or "their" => :noun
+  "some" or "every"                => :noun
+  "i" or "we" or "he" or "she" or "they" or "can" or "could" => :verb
+  "will" or "would" or "should" or "must" or "to" => :verb
+  "am" or "im" or "feel" or "felt" or "so" or "very" or "too" => :quality
+  "in" or "at" or "from" or "near" => :whereabouts
+  "not" or "never" or "just" or "always" or "often" or "still" => none
+  "do" or "did" or "dont" or "own" or "favourite" or "favorite" => none
+  "best" or "first" or "last"      => none
+  else                             => :anything
+}
+
+// A word as it was typed, with any ending such as the "s" of "sister's" set apart.
+data Token { typed: Text, lower: Text, ending: Text }
+
+fn token(typed: Str) -> Token {
+  (stem, rest) = typed.cut_last('\'')
+  if rest is some(ending) and ending.lower_ascii() is "s" | "t" | "m" | "re" | "ve" | "ll" | "d" {
+    return Token { typed: stem, lower: unicode.lower(stem), ending: ending.lower_ascii() }
+  }
+
+  Token { typed, lower: unicode.lower(typed), ending: "" }
+}
+
+fn is_in_word(c: Char) -> Bool {
+  c is '\'' | '-' or not (c.is_space() or unicode.is_punctuation_or_symbol(c))
+}
+
+// Splits a text into words, without the punctuation around them.
+pub fn split(text: Str) -> List<Text> {
+  plain = text.replace("’", "'")
+  var found = List<Text>()
+  for piece in unicode.split_where(plain, c => not is_in_word(c)) {
+    word = unicode.trim_where(piece, c => c is '\'' | '-')
+    if not word.is_empty() { found.push(word) }
+  }
+
+  found
+}
+
+pub fn parse(text: Str) -> Wording {
+  // Capitals only mark a name if the whole line isn't in them.
+  source = if text == unicode.upper(text) { unicode.lower(text) } else { copy text }
+  var words = List<Word>(), seen = Set<Text>()
+  for clause in unicode.split_where(source, c => c is '.' | '!' | '?' | ';' | ':' | ',') {
+    for word in take parse_clause(split(clause).map(typed => token(typed))) {
+      if seen.has(word.meaning.form) { continue }
+      seen.add(word.meaning.form)
+      words.push(word)
+    }
+  }
+
+  Wording { text, words }
+}
+
+fn parse_clause(tokens: [Token]) -> List<Word> {
+  var words = List<Word>(), cue = Cue.opening, is_denied = false
+  for at, this in tokens {
+    if this.ending == "t" or this.lower is "not" | "never" | "dont" | "isnt" { is_denied = true }
+    if this.ending == "t" { continue }
+    if is_passed_over(this, cue) {
+      cue = if this.ending == "m" { :quality } else { cue_after(this.lower) else cue }
+      continue
+    }
+
+    word = Word { ..understand(this, cue, tokens.get(at + 1)), is_denied }
+    is_denied = false
+
+    // An adjective doesn't use up the "my" of "my old dog".
+    if word.is_noun() or cue is not (:my_noun | :noun) {
+      cue = if this.ending == "s" and cue is :my_noun { :my_noun } else { :anything }
+    }
+
+    words.push(word)
+  }
+
+  words
+}
+
+fn is_passed_over(this: Token, cue: Cue) -> Bool {
+  if this.lower is "like" { return cue is not :verb }
+  if lexicon.is_small(this.lower) { return true }
+  is_adverb = this.lower.ends_with("ly") and (cue is :opening or not is_capitalised(this.typed))
+  is_adverb and lexicon.look_up(this.lower) is none
+}
+
+fn understand(this: Token, cue: Cue, next: read Token?) -> Word {
+  known = lexicon.look_up(this.lower)
+  if known is none and is_name(this, cue, next) {
+    meaning = if cue is :whereabouts | :verb {
+      Entry { kind: :place, form: this.typed }
+    } else {
+      Entry { kind: :person, form: this.typed, pronoun: :they }
+    }
+
+    return Word { spelling: this.typed, meaning, article: :bare }
+  }
+
+  meaning = known else guess(this.lower, cue, next)
+  is_plural = meaning.kind.is_noun() and looks_plural(this.lower)
+  article: Article = if this.lower is "home" | "work" {
+    :bare
+  } else if cue is :my_noun or (meaning.kind is :person and cue is not :noun) {
+    :owned
+  } else {
+    :the
+  }
+
+  Word { spelling: this.lower, meaning, article, is_plural }
+}
+
+fn is_name(this: Token, cue: Cue, next: read Token?) -> Bool {
+  if not is_capitalised(this.typed) or cue is :my_noun | :noun | :quality { return false }
+  if cue is not :opening or this.ending == "s" { return true }
+  following = next else return false
+  not looks_plural(this.lower)
+    and not this.lower.ends_with("ing")
+    and (following.lower is "is" | "was" | "has" | "and" or following.lower.ends_with("ed"))
+}
+
+// Guesses at an unknown word from its ending and its company. If in doubt it's a thing, since
+// anything at all can follow "the".
+fn guess(word: Str, cue: Cue, next: read Token?) -> Entry {
+  is_after_article = cue is :my_noun | :noun
+  is_adjective =
+    word.size > 5 and ["ful", "ous", "less", "able", "ible"].any(ending => word.ends_with(ending))
+  is_participle = word.size > 4 and (word.ends_with("ing") or word.ends_with("ed"))
+  if is_adjective or cue is :quality { return Entry { kind: :state, form: word } }
+  if is_participle and not is_after_article {
+    // "I mended the fence" leaves something mended, but "I sneezed" leaves somebody sneezing.
+    has_object = next is some(after) and cue_after(after.lower) is some(:my_noun | :noun)
+    is_active = cue is :verb and not has_object
+    return Entry { kind: :state, form: if is_active { with_ing(word) } else { word } }
+  }
+
+  if cue is :verb { return Entry { kind: :state, form: with_ing(word) } }
+  Entry { kind: :thing, form: word }
+}
+
+fn with_ing(verb: Str) -> Text {
+  if verb.ends_with("ing") and verb.size > 5 { return verb }
+  if verb.ends_with("ee") or verb.ends_with("eed") or verb.ends_with("ss") { return "{verb}ing" }
+  for (ending, start) in [
+    ("ied", "y"),
+    ("ies", "y"),
+    ("ed", ""),
+    ("es", ""),
+    ("e", ""),
+    ("s", ""),
+  ] {
+    if verb.strip_suffix(ending) is some(stem) { return "{stem}{start}ing" }
+  }
+
+  // A short verb such as "knit" doubles its last letter.
+  shape = verb.bytes.map(letter => "aeiou".has(letter))
+  is_short = shape.count(is_vowel => is_vowel) == 1 and shape.last_items(2) == [true, false]
+  if is_short and verb.last_bytes(1) is "b" | "d" | "g" | "m" | "n" | "p" | "t" {
+    return "{verb}{verb.last_bytes(1)}ing"
+  }
+
+  "{verb}ing"
+}
+
+fn looks_plural(noun: Str) -> Bool {
+  if noun is "children" | "people" | "men" | "women" | "feet" | "mice" { return true }
+  noun.ends_with("s") and not ["ss", "us", "is"].any(ending => noun.ends_with(ending))
+}
+
+fn is_capitalised(word: Str) -> Bool {
+  for first in word.chars { return unicode.is_upper(first) }
+  false
+}
+
+pub fn capitalised(text: Str) -> Text {
+  first = unicode.first_graphemes(text, 1)
+  unicode.upper(first) + text[first.size..]
+}
