@@ -1,0 +1,38 @@
+// Puts words into written lines.
+import ./words { Word }
+
+// Replaces each <slot> with its filler. Fillers aren't searched, so they may hold anything.
+pub fn fill(template: Str, fillers: [(Str, Str)]) -> Text {
+  var line = ""
+  for at, piece in template.split('<').list() {
+    if at == 0 {
+      line.add(piece)
+      continue
+    }
+
+    (slot, some(rest)) = piece.cut('>') else panic("a template closes its slots")
+    (_, filler) = fillers.first_where(((name, _)) => name == slot)
+      else panic("a template only has the slots of its kind")
+    line.add("{filler}{rest}")
+  }
+
+  line
+}
+
+// `owner` is a word such as "your" or "somebody's".
+pub fn noun(word: Word, owner: Str) -> Text {
+  match word.article {
+    :owned => "{owner} {word.spelling}"
+    :the => "the {word.spelling}"
+    :bare => word.spelling
+  }
+}
+
+// Joins items as in "a, b and c".
+pub fn series(items: [Text]) -> Text {
+  if items.size < 2 { return items.join("") }
+  "{items[..items.size - 1].join(", ")} and {items[items.size - 1]}"
+}
+
+expect fill("<a> and <b>.", [("a", "<b>"), ("b", "c")]) == "<b> and c."
+expect series(["a"]) == "a" and series(["a", "b", "c"]) == "a, b and c"
