@@ -1,0 +1,86 @@
+// The record of who told what to whom. Every rumour is an entry here.
+import ./huddle { Father, Turn }
+import ./words { Wording }
+
+// `source` is the entry in which the teller heard it. It's none if these are his own words.
+pub data Telling { turn: Turn, teller: Father, hearer: Father, wording: Wording, source: Size? }
+
+pub type Ledger { pub readonly tellings: List<Telling> = [] }
+  // Everything was told to a real neighbour.
+  claim every telling in @tellings {
+    huddle.are_side_by_side(telling.teller, telling.hearer, telling.turn)
+  }
+  // Whatever was passed on had first been told to the one who passed it on.
+  claim every at, telling in @tellings {
+    if telling.source is some(source) { source < at and leads_to(@tellings[source], telling) }
+  }
+  // The past is never rewritten.
+  claim every method {
+    @tellings.size >= (old @tellings).size and @tellings[..(old @tellings).size] == old @tellings
+  }
+
+spec fn leads_to(earlier: Telling, later: Telling) -> Bool {
+  earlier.hearer == later.teller and earlier.turn <= later.turn
+}
+
+pub fn Ledger.new() -> Ledger { Ledger {} }
+
+// Records a father's own words to whoever is beside him, and returns the entry.
+pub fn Ledger.say(edit self, teller: Father, turn: Turn, take wording: Wording) -> Size {
+  require huddle.neighbour(teller, turn) is not none
+
+  hearer = huddle.neighbour(teller, turn) else panic("he has a neighbour")
+  @tellings.push(Telling { turn, teller, hearer, wording, source: none })
+  @tellings.size - 1
+}
+
+// Records that a father passed on what he heard in `source`, and returns the new entry.
+pub fn Ledger.pass_on(
+  edit self,
+  teller: Father,
+  source: Size,
+  turn: Turn,
+  take wording: Wording,
+) -> Size {
+  require source < @tellings.size and @tellings[source].hearer == teller
+  require @tellings[source].turn <= turn and huddle.neighbour(teller, turn) is not none
+
+  hearer = huddle.neighbour(teller, turn) else panic("he has a neighbour")
+  @tellings.push(Telling { turn, teller, hearer, wording, source })
+  @tellings.size - 1
+}
+
+// Follows an entry back to where it began. The latest telling comes first.
+pub fn Ledger.trail(self, entry: Size) -> List<Telling> {
+  require entry < @tellings.size
+  claim terminates
+  claim result.size > 0 and result[0] == @tellings[entry] and result[result.size - 1].source is none
+  claim every step in result {
+    @tellings.has(step) and huddle.are_side_by_side(step.teller, step.hearer, step.turn)
+  }
+
+  claim every at in 1..result.size { leads_to(result[at], result[at - 1]) }
+
+  var steps: List<Telling> = [@tellings[entry]], at = entry
+  while @tellings[at].source is some(source) {
+    decreases at
+    invariant at < @tellings.size and steps.size > 0
+    invariant steps[0] == @tellings[entry] and steps[steps.size - 1] == @tellings[at]
+    invariant every step in steps { @tellings.has(step) }
+    invariant every each in 1..steps.size { leads_to(steps[each], steps[each - 1]) }
+
+    steps.push(@tellings[source])
+    at = source
+  }
+
+  steps
+}
+
+test "a trail leads back through each teller" {
+  var ledger = Ledger()
+  said = ledger.say(huddle.you, 0, words.parse("I miss my sister"))
+  _ = ledger.say(5, 0, words.parse("Nice egg"))
+  passed = ledger.pass_on(5, said, 1, words.parse("Miss. Sister."))
+  expect ledger.trail(passed).map(step => "{step.teller}>{step.hearer} {step.wording.text}")
+    == ["5>2 Miss. Sister.", "4>5 I miss my sister"]
+}
