@@ -21,6 +21,18 @@ pub table Penguin | title: Str | favourite: Kind | dear_words: Str {
   quill           | "Quill"    | :place          | "star moon sky flying light book computer phone number dreaming"
 }
 
+// What he lets slip to a neighbour, early in the storm. It goes round like any other rumour.
+pub table slip(penguin: Penguin) -> Str {
+  :osk     => "My brother is only late, that's all."
+  :barnaby => "I dreamed that my egg was a squid."
+  :pell    => "My chick has been very quiet."
+  :fitch   => "That seal was terrified of me."
+  :wick    => "Can an egg be just a little broken?"
+  :mungo   => "A stone can be warm too."
+  :ansel   => "I think I've forgotten my wife's song."
+  :quill   => "Somebody on the moon knows my number."
+}
+
 table weight(kind: Kind) -> Int {
   :person                   => 6
   :creature or :feeling     => 5

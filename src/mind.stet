@@ -1,0 +1,80 @@
+// What one penguin remembers, and what the weather does to it.
+import random { Rng }
+import ./cast { Penguin }
+import ./huddle { Warmth }
+import ./thaw
+import ./wind
+import ./words { Wording }
+
+// The numbers are entries in the ledger.
+pub data Memory {
+  story: Size,       // the first telling, which names the story
+  heard_in: Size,    // the telling that brought it to him
+  wording: Wording,  // as he has it now
+  is_worn: Bool = false,
+  mends: Int = 0,  // how often it has been mended on its way
+}
+
+pub type Mind { pub readonly penguin: Penguin, pub readonly memories: List<Memory> = [] }
+
+pub fn Mind.new(penguin: Penguin) -> Mind { Mind { penguin } }
+
+pub fn Mind.memory_of(self, story: Size) -> read Memory? {
+  @memories.first_where(memory => memory.story == story)
+}
+
+// He keeps one version of each story, and prefers the one that has travelled further.
+pub fn Mind.is_news(self, offered: Memory) -> Bool {
+  known = @memory_of(offered.story) else return true
+  was_there = known.heard_in == known.story
+  offered.mends > known.mends and not was_there
+}
+
+pub fn Mind.hear(edit self, take memory: Memory, warmth: Warmth) {
+  if warmth is :wind { wear_down(@penguin, edit memory) }
+  @memories.retain(known => known.story != memory.story)
+  @memories.push(memory)
+}
+
+// Takes a turn in this weather.
+pub fn Mind.weather(edit self, warmth: Warmth, edit rng: Rng) {
+  for edit memory in @memories {
+    if warmth is :wind {
+      wear_down(@penguin, edit memory)
+    } else if memory.is_worn {
+      memory.wording = thaw.mend(@penguin, memory.wording.words, edit rng)
+      memory.is_worn = false
+      memory.mends += 1
+    }
+  }
+}
+
+// One spell in the wind wears a memory once, however many turns it lasts.
+fn wear_down(penguin: Penguin, edit memory: Memory) {
+  if memory.is_worn { return }
+  kept = wind.wear(penguin, memory.wording.words)
+  memory.wording = Wording { text: wind.gasp(kept), words: kept }
+  memory.is_worn = true
+}
+
+// How much a memory means to him, which is as much as its dearest word.
+pub fn Mind.fondness(self, memory: Memory) -> Int {
+  memory.wording.words.map(word => @penguin.care_for(word)).max() else 0
+}
+
+test "a memory is whole until the wind, worn in it, and mended after" {
+  var mind = Mind(:osk), rng = random.new(1)
+  said = words.parse("I miss my sister's kitchen")
+  mind.hear(Memory { story: 0, heard_in: 0, wording: said }, :middle)
+  mind.weather(:shoulder, edit rng)
+  expect mind.memories[0].wording == said
+
+  for _ in 0..3 { mind.weather(:wind, edit rng) }
+  expect mind.memories[0].wording.text == "Miss. Sister."
+
+  mind.weather(:shoulder, edit rng)
+  mended = copy mind.memories[0]
+  expect mended.wording.text.starts_with("Somebody's sister") and mended.mends == 1
+  mind.weather(:middle, edit rng)
+  expect mind.memories == [mended]
+}

@@ -1,0 +1,122 @@
+// The huddle as the storm goes on: whose turn it is where, and how rumours get about.
+import random { Rng }
+import ./cast { Penguin }
+import ./huddle { Father, Turn, Warmth, you }
+import ./ledger { Ledger }
+import ./mind { Memory, Mind }
+import ./wind
+import ./words { Wording }
+
+pub type Storm {
+  pub readonly turn: Turn = 0,
+  pub readonly ledger: Ledger = Ledger(),
+  minds: List<Mind>,
+  rng: Rng,
+}
+
+// Everyone but you.
+pub const penguins: List<Father> = [0, 1, 2, 3, 5, 6, 7, 8]
+
+pub fn Storm.new(seed: Int) -> Storm {
+  var rng = random.new(seed), order = Penguin.all.map(penguin => penguin)
+  rng.shuffle(edit order)
+  var storm = Storm { minds: order.map(penguin => Mind(penguin)), rng }
+  storm.gossip()
+  storm
+}
+
+pub fn Storm.mind(self, father: Father) -> edit Mind {
+  require father != you
+
+  @minds[if father < you { father } else { father - 1 }]
+}
+
+pub fn Storm.warmth(self, father: Father) -> Warmth { huddle.warmth(father, @turn) }
+
+pub fn Storm.is_last_turn(self) -> Bool { @turn == huddle.turns - 1 }
+
+pub fn Storm.shuffle(edit self) {
+  require not @is_last_turn()
+
+  @turn += 1
+  for at, father in penguins { @minds[at].weather(huddle.warmth(father, @turn), edit @rng) }
+  @gossip()
+}
+
+// A father says something of his own to the penguin beside him. Returns the new story.
+pub fn Storm.say(edit self, teller: Father, wording: Wording) -> Size {
+  require not wording.words.is_empty()
+
+  story = @ledger.say(teller, @turn, wording)
+  @deliver(Memory { story, heard_in: story, wording })
+  story
+}
+
+// A penguin passes on a memory to whoever is beside him. Returns the new entry in the ledger.
+pub fn Storm.pass_on(edit self, teller: Father, memory: Memory) -> Size {
+  heard_in = @ledger.pass_on(teller, memory.heard_in, @turn, memory.wording)
+  @deliver(Memory { ..memory, heard_in })
+  heard_in
+}
+
+fn Storm.deliver(edit self, take memory: Memory) {
+  hearer = @ledger.tellings[memory.heard_in].hearer
+  warmth = @warmth(hearer)
+  if hearer != you { @mind(hearer).hear(memory, warmth) }
+}
+
+// The father whose own words a memory began as.
+pub fn Storm.author(self, memory: Memory) -> Father { @ledger.tellings[memory.story].teller }
+
+table rumours_per_turn(warmth: Warmth) -> Int {
+  :wind     => 1
+  :shoulder => 2
+  :middle   => 3
+}
+
+// Every pair that you're not in talks among themselves.
+fn Storm.gossip(edit self) {
+  for teller in penguins {
+    hearer = huddle.neighbour(teller, @turn) else continue
+    if hearer == you { continue }
+    @let_slip(teller)
+    for _ in 0..rumours_per_turn(@warmth(teller)) {
+      memory = @choose_rumour(teller, hearer) else break
+      _ = @pass_on(teller, memory)
+    }
+  }
+}
+
+// Each penguin lets slip one thing of his own, to the first penguin that he stands beside.
+fn Storm.let_slip(edit self, teller: Father) {
+  if @ledger.tellings.any(telling => telling.teller == teller and telling.source is none) { return }
+  penguin = @mind(teller).penguin
+  var wording = words.parse(cast.slip(penguin))
+  if @warmth(teller) is :wind {
+    kept = wind.wear(penguin, wording.words)
+    wording = Wording { text: wind.gasp(kept), words: kept }
+  }
+
+  _ = @say(teller, wording)
+}
+
+// He passes on what he's fondest of. You are new to the huddle, so your words are better gossip.
+fn Storm.choose_rumour(edit self, teller: Father, hearer: Father) -> Memory? {
+  var best: Size? = none, best_appeal = -1
+  for at in 0..@mind(teller).memories.size {
+    whim = @rng.below(6)
+    memory = @mind(teller).memories[at]
+    told_by = @ledger.tellings[memory.heard_in].teller
+    if told_by == hearer or not @mind(hearer).is_news(memory) { continue }
+
+    var appeal = @mind(teller).fondness(memory) + whim
+    if memory.mends > 0 { appeal += 3 }
+    if @author(memory) == you { appeal += 4 }
+    if appeal > best_appeal {
+      best = at
+      best_appeal = appeal
+    }
+  }
+
+  @mind(teller).memories[try best]
+}
