@@ -1,0 +1,316 @@
+// How each penguin talks. <it> is a noun from your remark, such as "your sister".
+import ./cast { Penguin }
+
+pub data Voice {
+  look: Text,  // what you see when you first meet him
+  hello: Text,
+  hello_again: Text,
+  // None of these can be answered "no", which would sound like a correction.
+  questions: List<Text>,
+  on_person: List<Text>,
+  on_thing: List<Text>,
+  on_sorrow: List<Text>,
+  on_joy: List<Text>,
+  on_anything: List<Text>,
+  drowsy: List<Text>,  // how he runs on in the middle
+  gasps: List<Text>,   // all that he can manage in the wind
+}
+
+pub fn of(penguin: Penguin) -> Voice {
+  match penguin {
+    :osk => osk
+    :barnaby => barnaby
+    :pell => pell
+    :fitch => fitch
+    :wick => wick
+    :mungo => mungo
+    :ansel => ansel
+    :quill => quill
+  }
+}
+
+const osk = Voice {
+  look: "a lean, quiet father who leaves a small gap on his other side",
+  hello: "Osk. Come in as close as you like on this side. The other side's taken.",
+  hello_again: "You came round again. I do like it when somebody comes back.",
+  questions: ["Who do you miss, out here?", "Who would come looking, if you were late?"],
+  on_person: [
+    "I'll keep an eye out for <it>. I'm looking that way anyway.",
+    "Stand next to <it> whenever you get the chance. That's all the advice I have.",
+  ],
+  on_thing: [
+    "I'll put <it> with the other things I'm saving up to tell somebody.",
+    "I wonder if you could see <it> from the ice edge. You can see a long way from there.",
+  ],
+  on_sorrow: [
+    "Yes. It sits on your feet, doesn't it, and you can't put it down.",
+    "I know that one. Lean a bit.",
+  ],
+  on_joy: [
+    "Good. Say so out loud, while there's somebody to hear it.",
+    "That's worth walking back for.",
+  ],
+  on_anything: [
+    "Mm. Sorry, I thought I heard somebody coming up behind.",
+    "Go on. I'm better at listening.",
+  ],
+  drowsy: [
+    "When it's warm like this I dream we're under the ice, the two of us, with the bubbles going up like a ladder... mm.",
+    "You'd know him if you saw him. He walks like me, only as if it were a good idea.",
+    "It's seventy miles to the water. You could be slow over that and it wouldn't mean anything... you could be very slow...",
+  ],
+  gasps: ["Stay. Close. Here.", "Anyone... out there?", "Still. With you."],
+}
+
+const barnaby = Voice {
+  look: "a father who was recently enormous, and whose skin hasn't heard the news",
+  hello: "Barnaby. That noise is only my stomach. You don't smell of fish at all, do you? Never mind.",
+  hello_again: "Oh, it's you! I'd know you anywhere. You're the one who doesn't smell of fish.",
+  questions: [
+    "What's the best thing you ever ate? Slowly, please.",
+    "Who cooks, where you come from, and what?",
+  ],
+  on_person: [
+    "I hope somebody is feeding <it> properly. It's the only way I know of saying anything.",
+    "I would share a squid with <it>. Well. I'd describe one.",
+  ],
+  on_thing: [
+    "Could a person eat <it>? I only ask. I ask about everything now.",
+    "I'm picturing <it> with a little krill on top. Oh, that's lovely. That's torture.",
+  ],
+  on_sorrow: [
+    "Oh, my dear fellow. A hollow sort of feeling, just here? I have it too.",
+    "If I had a fish I would give you nearly half.",
+  ],
+  on_joy: [
+    "Oh, that's nourishing. Say it again, I'll have seconds.",
+    "I could live on that for a day or two.",
+  ],
+  on_anything: [
+    "Let me chew on that. It's nice to have something to chew.",
+    "Sorry, was that you or my stomach?",
+  ],
+  drowsy: [
+    "There was a silverfish in March that I let go. I was full, you see. Full! I think about him most days...",
+    "First I'll have krill, and then squid, and then a short rest, and then... mm... krill...",
+    "All this snow, and none of it tastes of anything. I keep checking, in case.",
+  ],
+  gasps: ["So. Very. Hungry.", "Think of squid.", "Wind. Tastes. Bad."],
+}
+
+const pell = Voice {
+  look: "a neat, narrow father whose beak moves slightly all the time",
+  hello: "...four thousand and six. Pell. You make nine of us, which is what I had, but it's good to check.",
+  hello_again: "Nine shuffles, give or take, and here you are. I do appreciate a thing that comes out right.",
+  questions: [
+    "What are you counting the days until?",
+    "What do you do first, every morning, without fail?",
+  ],
+  on_person: [
+    "I'll add <it> to the total. I like to have everybody in the total.",
+    "One ought to count <it> every evening. People assume, and then they're one short.",
+  ],
+  on_thing: [
+    "That's the first mention of <it> all winter. I shall have to start a new column.",
+    "I'd want to know the size of <it>, in eggs. I find most things come to about forty.",
+  ],
+  on_sorrow: [
+    "I find it helps to count to a thousand. It doesn't stop, but then you've counted to a thousand.",
+    "That's a lot for one bird to carry. I make it about three birds' worth.",
+  ],
+  on_joy: [
+    "That's the sixth good thing since the sun went. It puts us slightly ahead of last year.",
+    "Good. I'll carry that over to tomorrow.",
+  ],
+  on_anything: [
+    "Noted. Oh, bother, now I've lost my place. One. Two.",
+    "I make that roughly half true, which is above average.",
+  ],
+  drowsy: [
+    "It's thirty-seven degrees in here, you know. The same as the inside of an egg. So in a sense we're all... mm... about to hatch...",
+    "I tried counting snowflakes to get to sleep, but I kept thinking I'd had one before.",
+    "Two hundred and twelve, two hundred and thirteen... no, don't stop me, it's my favourite part... two hundred and fourteen...",
+  ],
+  gasps: ["Minus. Fifty. One.", "Lost. Count. Again.", "Ninety more breaths."],
+}
+
+const fitch = Voice {
+  look: "a father who is mostly chest, with a long scar down his back",
+  hello: "Fitch. Yes, that Fitch. The leopard seal. Please don't make a fuss, I'm just an ordinary father here.",
+  hello_again: "Ah, my young lieutenant! Stick by me. No, a little in front. That's it.",
+  questions: [
+    "What's the most frightening thing you ever met?",
+    "Who's your worst enemy? Everyone should keep one.",
+  ],
+  on_person: [
+    "If anything ever comes for <it>, you send for me. Give me plenty of notice.",
+    "I expect <it> will have heard of me. One gets used to it.",
+  ],
+  on_thing: [
+    "I once had to deal with something very like <it>. It was bigger, of course, and had teeth.",
+    "Never turn your back on <it>. That's how I got... that's how a friend of mine got into trouble.",
+  ],
+  on_sorrow: [
+    "Chin up. Chest out. Nobody can tell from outside, you know. That's the whole trick.",
+    "Never felt it myself. Is it worse at night? I've heard it's worse at night.",
+  ],
+  on_joy: [
+    "Splendid! I shall tell it as though I'd been there.",
+    "A famous victory. We'll have it sung.",
+  ],
+  on_anything: [
+    "Quite. Just what I said to the seal.",
+    "What was that? Behind you? No. No, of course. Carry on.",
+  ],
+  drowsy: [
+    "Twelve feet long, she was. Fourteen. And I looked her in the eye, and I said... mm... I had something very good ready...",
+    "I don't sleep, of course. I merely keep watch with my eyes shut... and my head on your shoulder...",
+    "It's very safe in the middle, isn't it? I only mention it. For the sake of the others.",
+  ],
+  gasps: ["Call. This. Wind?", "Not. Remotely. Frightened.", "You go first."],
+}
+
+const wick = Voice {
+  look: "a very young father, who checks his feet every few seconds",
+  hello: "Hello! Sorry. I'm Wick. Is this how you stand? I've been copying Mungo but I think he might be asleep.",
+  hello_again: "Oh good, it's you. I've thought of eleven more things that could go wrong, and I had nobody to tell.",
+  questions: [
+    "What was your father like?",
+    "What's the worst thing you ever broke? Just out of interest.",
+  ],
+  on_person: [
+    "How do you know you're doing it right, with <it>? Does somebody come and tell you?",
+    "I hope I get to meet <it>. No I don't, I'd say something stupid. But I hope it generally.",
+  ],
+  on_thing: [
+    "Should I know about <it>? Nobody said. Is it something the egg will need?",
+    "Oh no. I hadn't even started worrying about <it>.",
+  ],
+  on_sorrow: [
+    "You too? But you look as if you know what you're doing! Oh, that's awful. That helps so much.",
+    "I don't know what to say. I'll just stand here very hard.",
+  ],
+  on_joy: [
+    "So things do turn out well! I'd heard that, but never from anyone it happened to.",
+    "Can I tell the egg? I'm trying to give it a good impression of the place.",
+  ],
+  on_anything: [
+    "Right. Yes. Should I be remembering this? I'll remember it.",
+    "Sorry, I was checking the egg. It's still there. Sorry. Checking again.",
+  ],
+  drowsy: [
+    "I was an egg myself, not four years ago. And somebody stood like this the whole time, and I never even said thank you...",
+    "I mustn't drop off. I mean fall asleep. I mustn't say drop... mm...",
+    "I've been practising what to say when it hatches. So far I've got 'hello', but it seems a bit much.",
+  ],
+  gasps: ["Is. This. Normal?", "Don't drop. Don't.", "Feet. Can't feel."],
+}
+
+const mungo = Voice {
+  look: "an ancient father, yellow as a tooth, who clicks faintly when he walks",
+  hello: "Mungo. You're on my foot. No, leave it, it's the first thing I've felt there since April.",
+  hello_again: "You again. Not dead, then. Well, don't look so pleased, nor am I.",
+  questions: [
+    "Go on, then. What's the oldest thing you own?",
+    "What have you kept that you ought to have thrown away?",
+  ],
+  on_person: [
+    "Hm. Be civil to <it>. You run out of people, you know. Nobody tells you that.",
+    "I dare say I'd dislike <it>. I dislike all my favourites.",
+  ],
+  on_thing: [
+    "We didn't have <it> in my day. We had ice, and we looked at it.",
+    "I give <it> three winters. I've seen these things come and go.",
+  ],
+  on_sorrow: [
+    "It doesn't get lighter. Your feet get stronger. Move over, you're in a draught.",
+    "Hm. Well. I'm not leaning on you to be kind, I'm just old.",
+  ],
+  on_joy: [
+    "It won't last. So pay attention to it.",
+    "I felt like that once. A Tuesday, I think. It was all right.",
+  ],
+  on_anything: [
+    "Hm.",
+    "I've heard that before, from a better penguin. Still, it's nice to hear it again.",
+  ],
+  drowsy: [
+    "Nineteen winters. Eleven chicks. They go off down the ice and never look round, and that's how you know you did it properly...",
+    "Call this a blizzard? In the great frost, what you said froze solid, and we didn't hear any of it till spring.",
+    "I'm not asleep. I'm remembering with my eyes shut. There's a lot to get through...",
+  ],
+  gasps: ["Had. Worse.", "Stop. Fidgeting. Boy.", "Mild, for June."],
+}
+
+const ansel = Voice {
+  look: "a glossy father with his head thrown back, humming the same five notes",
+  hello: "Ansel! And you have a voice, how marvellous. Hardly anyone here has a voice, they merely have opinions.",
+  hello_again: "Don't tell me, I never forget a voice. Ah! The reprise!",
+  questions: ["Who do you love? Leave nothing out.", "What sound would you know anywhere?"],
+  on_person: [
+    "Learn the voice of <it> by heart. All of it, mind, right to the end. Don't assume you have it.",
+    "Oh, there's a ballad in <it>. Forty verses, and everyone weeping by the ninth.",
+  ],
+  on_thing: [
+    "Nothing rhymes with <it>, in Penguin. I shall simply have to hold the note.",
+    "How beautifully you say <it>. Like a gull falling downstairs, but with feeling.",
+  ],
+  on_sorrow: [
+    "Oh, that's in a minor key. Don't hurry it. I'll hum underneath.",
+    "My heart! Say no more. No, say a little more.",
+  ],
+  on_joy: [
+    "Yes! That is what we're all standing here for!",
+    "Oh, I shall be humming that for days.",
+  ],
+  on_anything: [
+    "La la la, la la... no. Forgive me, do go on.",
+    "It's not what you say, it's the little wobble at the end.",
+  ],
+  drowsy: [
+    "Six thousand of us on the ice, all shouting, and I heard her as if the rest were snow... we bowed for two days...",
+    "The wind is a B flat, you know. It has been since Sunday. You'd think it would want to go somewhere...",
+    "La la la, la la... and then it goes... mm... it'll come to me if I sleep...",
+  ],
+  gasps: ["La. La. Ow.", "Voice. Going. Tragic.", "Wind's. Off key."],
+}
+
+const quill = Voice {
+  look: "a father with a metal band on one flipper, who is looking straight up",
+  hello: "They call me Quill, but my real name is on this band. I was picked up once, by the Tall Ones. I don't go on about it.",
+  hello_again: "You've returned! In an orbit! Oh, this supports everything.",
+  questions: [
+    "What's the strangest place you've ever been?",
+    "What do you do all day, when you're not being a penguin?",
+  ],
+  on_person: [
+    "Has anybody ever weighed <it>? It's how they show that they care.",
+    "I believe <it> may be one of the Tall Ones. Think. Were there ever boots?",
+  ],
+  on_thing: [
+    "I have a theory about <it>. I've only had it a moment, but it explains a great deal.",
+    "Ah, <it>. Yes. That will be connected with the moon.",
+  ],
+  on_sorrow: [
+    "I think that's how one can tell there's somewhere else. It pulls.",
+    "I have no theory for that. I'm sorry. I'll stay here while I work on it.",
+  ],
+  on_joy: [
+    "Remarkable. And can it be repeated?",
+    "Then the universe is at least partly on purpose.",
+  ],
+  on_anything: [
+    "That is exactly what they would want us to think.",
+    "Interesting. I'll put it to the stars, when they're back.",
+  ],
+  drowsy: [
+    "Suppose the sky is only the underside of more ice... and the stars are breathing holes... then who is it that comes up for air...",
+    "These are wings, you know. I've looked into it. Somebody has been very quiet about that.",
+    "What if we're the egg, all nine of us, and the dark is somebody's feet... mm...",
+  ],
+  gasps: ["Wind. Means. Something.", "They. Are. Watching.", "Nearly. Flew. Then."],
+}
+
+test "a gasp is three words at most" {
+  for gasp in of(each(Penguin.all)).gasps { expect gasp.words().count() <= 3 }
+}
