@@ -1,0 +1,61 @@
+// Greetings and ordinary conversation.
+part of game
+
+fn Game.greet(edit self) {
+  voice = @voice()
+  is_stranger = not @met.has(@meeting.neighbour)
+  if is_stranger { @narrate("Beside you is {voice.look}.") }
+  if @warmth() is :wind {
+    return @speak(
+      if is_stranger { "{@penguin().title}. Talk. Later." } else { "You. Again. Good." }
+    )
+  }
+
+  @speak(if is_stranger { voice.hello } else { voice.hello_again })
+  @speak(@pick(voice.questions))
+}
+
+fn Game.hear_remark(edit self, remark: Wording) {
+  if not remark.words.is_empty() { _ = @storm.say(you, remark) }
+  kept = wind.wear(@penguin(), remark.words)
+  if @warmth() is :wind {
+    return @speak(if kept.is_empty() { @pick(@voice().gasps) } else { wind.gasp(kept) })
+  }
+
+  @speak(@reaction(remark, kept))
+  @run_on()
+}
+
+fn Game.keep_quiet(edit self) {
+  if @warmth() is :wind { return @speak(@pick(@voice().gasps)) }
+  @narrate(@pick(silences))
+  @run_on()
+}
+
+const silences: List<Text> = [
+  "You say nothing, companionably.",
+  "You both listen to the snow.",
+  "You tuck your egg in a little further.",
+  "You breathe, and he breathes.",
+]
+
+// He answers the mood of a remark if it has one, and otherwise the noun that he cares most about.
+fn Game.reaction(edit self, remark: Wording, kept: [Word]) -> Text {
+  voice = @voice()
+  penguin = @penguin()
+  dearest = kept.max_by(word => (word.is_noun(), penguin.care_for(word)))
+    else return @pick(voice.on_anything)
+  it = if dearest.is_noun() { phrase.noun(dearest, "your") } else { dearest.meaning.form }
+  echo = if dearest.is_denied { "" } else { "{words.capitalised(it)}... " }
+  if remark.has_mood(:heavy) { return echo + @pick(voice.on_sorrow) }
+  if remark.has_mood(:glad) { return echo + @pick(voice.on_joy) }
+  if not dearest.is_noun() { return echo + @pick(voice.on_anything) }
+
+  musings = if dearest.meaning.kind is :person { voice.on_person } else { voice.on_thing }
+  phrase.fill(@pick(musings), [("it", it)])
+}
+
+// In the middle, he doesn't stop at an answer.
+fn Game.run_on(edit self) {
+  if @warmth() is :middle { @speak(@pick(@voice().drowsy)) }
+}

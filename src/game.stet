@@ -1,0 +1,121 @@
+// The storm as you live it: lines go in, and lines come out.
+import random { Rng }
+import ./cast { Penguin }
+import ./huddle { Father, Warmth, you }
+import ./intent { Intent }
+import ./phrase
+import ./scenery
+import ./storm { Storm }
+import ./voices { Voice }
+import ./wind
+import ./words { Word, Wording }
+
+part chat
+
+pub const remarks_per_turn = 3
+
+pub type Line =
+  | heading(Text)
+  | narration(Text)
+  | speech(speaker: Text, text: Text)
+  | aside(Text)  // It's about the game, and not part of the story.
+
+// Your time beside one penguin.
+data Meeting { neighbour: Father, remarks: Int = 0 }
+
+pub type Game {
+  storm: Storm,
+  rng: Rng,
+  meeting: Meeting,
+  met: Set<Father> = Set(),
+  times_used: Map<Text, Int> = Map(),  // for each written line
+  lines: List<Line> = [],              // not yet shown
+  pub readonly is_over: Bool = false,
+}
+
+const help = [
+  "Type anything to say it to the father beside you. An empty line keeps you quiet.",
+  "/shuffle moves on, /quit sleeps out the storm, and /help says this again.",
+]
+
+pub fn Game.new(seed: Int) -> Game {
+  neighbour = huddle.neighbour(you, 0) else panic("you begin in the middle")
+  var game = Game {
+    storm: Storm(seed),
+    rng: random.stream(seed, 1),
+    meeting: Meeting { neighbour },
+  }
+
+  game.show_help()
+  game.arrive()
+  game
+}
+
+// Returns what has happened since the last call.
+pub fn Game.take_lines(edit self) -> List<Line> { replace(edit @lines, []) }
+
+pub fn Game.respond(edit self, typed: Str) {
+  require not @is_over
+
+  match intent.of(typed) {
+    :help => return @show_help()
+    :unknown_command => return @lines.push(:aside("That isn't a command. /help lists them."))
+    :quit => return @finish()
+    :shuffle => return @shuffle()
+    :silence => @keep_quiet()
+    :remark => @hear_remark(words.parse(typed))
+  }
+
+  @meeting.remarks += 1
+  if @meeting.remarks == remarks_per_turn { @shuffle() }
+}
+
+pub fn Game.finish(edit self) {
+  @lines.push(:heading("The storm clears"))
+  @is_over = true
+}
+
+fn Game.show_help(edit self) {
+  for line in help { @lines.push(:aside(line)) }
+}
+
+fn Game.shuffle(edit self) {
+  if @storm.is_last_turn() { return @finish() }
+  @storm.shuffle()
+  @arrive()
+}
+
+fn Game.arrive(edit self) {
+  neighbour = huddle.neighbour(you, @storm.turn) else {
+    @lines.push(:heading("{scenery.name(@warmth())}, alone"))
+    @narrate(scenery.at(@storm.turn))
+    return @shuffle()
+  }
+
+  @meeting = Meeting { neighbour }
+  @lines.push(:heading("{scenery.name(@warmth())}, beside {@penguin().title}"))
+  @narrate(scenery.at(@storm.turn))
+  @greet()
+  @met.add(neighbour)
+}
+
+fn Game.warmth(self) -> Warmth { @storm.warmth(you) }
+fn Game.penguin(self) -> Penguin { @storm.mind(@meeting.neighbour).penguin }
+fn Game.voice(self) -> Voice { voices.of(@penguin()) }
+fn Game.narrate(edit self, text: Str) { @lines.push(:narration(text)) }
+
+// All that your neighbour says goes through here.
+fn Game.speak(edit self, text: Str) {
+  require @warmth() != :wind or text.words().count() <= wind.breath
+
+  @lines.push(:speech(@penguin().title, text))
+}
+
+// Chooses among the lines that have been used least, so that nobody repeats himself early.
+fn Game.pick(edit self, choices: [Text]) -> Text {
+  fewest = choices.map(line => @times_used.get(line) else 0).min()
+  fresh = choices.filter(line => (@times_used.get(line) else 0) == fewest)
+  line = @rng.choice(fresh) else panic("there's a line for every occasion")
+  @times_used.increment(line)
+  line
+}
