@@ -12,24 +12,32 @@ fn Game.greet(edit self) {
   }
 
   @speak(if is_stranger { voice.hello } else { voice.hello_again })
-  @speak(@pick(voice.questions))
+  if @best_rumour([]) is some(memory) and memory.mends > 0 {
+    @confide(memory)
+  } else {
+    @speak(@pick(voice.questions))
+  }
 }
 
 fn Game.hear_remark(edit self, remark: Wording) {
   if not remark.words.is_empty() { _ = @storm.say(you, remark) }
   kept = wind.wear(@penguin(), remark.words)
-  if @warmth() is :wind {
-    return @speak(if kept.is_empty() { @pick(@voice().gasps) } else { wind.gasp(kept) })
-  }
+  if @warmth() is :wind { return @gasp_back(kept) }
 
   @speak(@reaction(remark, kept))
   @run_on()
 }
 
 fn Game.keep_quiet(edit self) {
-  if @warmth() is :wind { return @speak(@pick(@voice().gasps)) }
+  if @warmth() is :wind { return @gasp_back([]) }
   @narrate(@pick(silences))
   @run_on()
+}
+
+// In the wind he repeats what he caught of your remark, or once, what he has left of another's.
+fn Game.gasp_back(edit self, caught: [Word]) {
+  if @meeting.remarks == 1 and @best_rumour([]) is some(memory) { return @confide(memory) }
+  @speak(if caught.is_empty() { @pick(@voice().gasps) } else { wind.gasp(caught) })
 }
 
 const silences: List<Text> = [
@@ -55,7 +63,10 @@ fn Game.reaction(edit self, remark: Wording, kept: [Word]) -> Text {
   phrase.fill(@pick(musings), [("it", it)])
 }
 
-// In the middle, he doesn't stop at an answer.
+// In the middle, he doesn't stop at an answer. He starts no rumour that you'd have no time for.
 fn Game.run_on(edit self) {
-  if @warmth() is :middle { @speak(@pick(@voice().drowsy)) }
+  if @warmth() is not :middle { return }
+  has_time = @meeting.remarks == 1 and @meeting.rumours_told < 2
+  if has_time and @best_rumour([]) is some(memory) { return @confide(memory) }
+  @speak(@pick(@voice().drowsy))
 }

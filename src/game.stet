@@ -1,8 +1,10 @@
 // The storm as you live it: lines go in, and lines come out.
 import random { Rng }
 import ./cast { Penguin }
-import ./huddle { Father, Warmth, you }
+import ./huddle { Father, Turn, Warmth, you }
 import ./intent { Intent }
+import ./ledger { Telling }
+import ./mind { Memory }
 import ./phrase
 import ./scenery
 import ./storm { Storm }
@@ -10,7 +12,7 @@ import ./voices { Voice }
 import ./wind
 import ./words { Word, Wording }
 
-part chat
+part chat, rumours
 
 pub const remarks_per_turn = 3
 
@@ -21,20 +23,22 @@ pub type Line =
   | aside(Text)  // It's about the game, and not part of the story.
 
 // Your time beside one penguin.
-data Meeting { neighbour: Father, remarks: Int = 0 }
+data Meeting { neighbour: Father, remarks: Int = 0, rumours_told: Int = 0 }
 
 pub type Game {
   storm: Storm,
   rng: Rng,
   meeting: Meeting,
   met: Set<Father> = Set(),
-  times_used: Map<Text, Int> = Map(),  // for each written line
-  lines: List<Line> = [],              // not yet shown
+  last_heard: Map<Size, Turn> = Map(),  // for each story
+  times_used: Map<Text, Int> = Map(),   // for each written line
+  lines: List<Line> = [],               // not yet shown
   pub readonly is_over: Bool = false,
 }
 
 const help = [
   "Type anything to say it to the father beside you. An empty line keeps you quiet.",
+  "You can ask him what he has heard, or who told him (/who).",
   "/shuffle moves on, /quit sleeps out the storm, and /help says this again.",
 ]
 
@@ -57,13 +61,16 @@ pub fn Game.take_lines(edit self) -> List<Line> { replace(edit @lines, []) }
 pub fn Game.respond(edit self, typed: Str) {
   require not @is_over
 
+  said = words.parse(intent.spoken(typed))
   match intent.of(typed) {
     :help => return @show_help()
     :unknown_command => return @lines.push(:aside("That isn't a command. /help lists them."))
     :quit => return @finish()
     :shuffle => return @shuffle()
     :silence => @keep_quiet()
-    :remark => @hear_remark(words.parse(typed))
+    :ask_news => @give_news(said)
+    :ask_source => @name_source(said)
+    :remark => @hear_remark(said)
   }
 
   @meeting.remarks += 1
@@ -106,7 +113,9 @@ fn Game.narrate(edit self, text: Str) { @lines.push(:narration(text)) }
 
 // All that your neighbour says goes through here.
 fn Game.speak(edit self, text: Str) {
-  require @warmth() != :wind or text.words().count() <= wind.breath
+  if @warmth() is :wind and text.words().count() > wind.breath {
+    panic("a penguin in the wind has breath for three words")
+  }
 
   @lines.push(:speech(@penguin().title, text))
 }

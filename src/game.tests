@@ -37,3 +37,43 @@ test "he runs on in the middle, and only gasps in the wind" {
   game.skip_to(4)
   expect speeches(game.reply("I miss my sister")) == ["Miss. Sister."]
 }
+
+fn text_of(lines: [Line]) -> Text {
+  lines
+    .map(line => match line {
+      :heading(text) | :narration(text) | :aside(text) | :speech(_, text) => text
+    })
+    .join("\n")
+}
+
+// Says one thing at the start, and shuffles on until a penguin who has thawed tells it back.
+fn game_with_rumour(seed: Int) -> Game {
+  var game = Game(seed)
+  game.respond("I miss my sister's kitchen")
+  loop {
+    lines = game.reply("/shuffle")
+    if game.warmth() is not :wind and text_of(lines).contains("omebody's sister") { return game }
+  }
+}
+
+test "your words come back changed, much later, from a stranger" {
+  game = game_with_rumour(each(0..40))
+  expect 5 < game.storm.turn < 9 and game.meeting.neighbour != 5
+}
+
+test "asked who told him, he names each teller back to you" {
+  var game = game_with_rumour(each(0..20))
+  trail = game.storm.ledger.trail(game.last_told() else panic("he told you"))
+  answer = text_of(game.reply("Who told you that?"))
+  expect answer.starts_with("{game.name(trail[1].teller)} told me")
+  for step in trail[2..] {
+    expect answer.contains("had it from {game.name(step.teller)}")
+  }
+
+  expect answer.ends_with("What you said to {game.name(5)} was: \"I miss my sister's kitchen\"")
+}
+
+test "he names no source for what he hasn't told you" {
+  var game = Game(1)
+  expect text_of(game.reply("who told you?")).contains("nobody told me")
+}

@@ -7,6 +7,12 @@ pub table name(warmth: Warmth) -> Str {
   :middle   => "The warm middle"
 }
 
+pub table whereabouts(warmth: Warmth) -> Str {
+  :wind     => "out in the wind"
+  :shoulder => "on the shoulder"
+  :middle   => "in the middle"
+}
+
 pub fn at(turn: Turn) -> Str { passages[turn] }
 
 // One for each turn. They follow your path round the huddle, which is the same in every storm.

@@ -111,7 +111,7 @@ fn Storm.choose_rumour(edit self, teller: Father, hearer: Father) -> Memory? {
 
     var appeal = @mind(teller).fondness(memory) + whim
     if memory.mends > 0 { appeal += 3 }
-    if @author(memory) == you { appeal += 4 }
+    if @author(memory) == you { appeal += 7 }
     if appeal > best_appeal {
       best = at
       best_appeal = appeal

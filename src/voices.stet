@@ -12,8 +12,9 @@ pub data Voice {
   on_sorrow: List<Text>,
   on_joy: List<Text>,
   on_anything: List<Text>,
-  drowsy: List<Text>,  // how he runs on in the middle
-  gasps: List<Text>,   // all that he can manage in the wind
+  drowsy: List<Text>,    // how he runs on in the middle
+  confides: List<Text>,  // how he leads up to a rumour
+  gasps: List<Text>,     // all that he can manage in the wind
 }
 
 pub fn of(penguin: Penguin) -> Voice {
@@ -59,6 +60,10 @@ const osk = Voice {
     "You'd know him if you saw him. He walks like me, only as if it were a good idea.",
     "It's seventy miles to the water. You could be slow over that and it wouldn't mean anything... you could be very slow...",
   ],
+  confides: [
+    "I wouldn't repeat this, only it's been on my mind.",
+    "You'd better hear this from somebody who'll say it gently.",
+  ],
   gasps: ["Stay. Close. Here.", "Anyone... out there?", "Still. With you."],
 }
 
@@ -94,6 +99,10 @@ const barnaby = Voice {
     "There was a silverfish in March that I let go. I was full, you see. Full! I think about him most days...",
     "First I'll have krill, and then squid, and then a short rest, and then... mm... krill...",
     "All this snow, and none of it tastes of anything. I keep checking, in case.",
+  ],
+  confides: [
+    "Here's a morsel for you.",
+    "I've been saving this one, it's the nearest thing I have to a snack.",
   ],
   gasps: ["So. Very. Hungry.", "Think of squid.", "Wind. Tastes. Bad."],
 }
@@ -131,6 +140,10 @@ const pell = Voice {
     "I tried counting snowflakes to get to sleep, but I kept thinking I'd had one before.",
     "Two hundred and twelve, two hundred and thirteen... no, don't stop me, it's my favourite part... two hundred and fourteen...",
   ],
+  confides: [
+    "I have been over this twice, and I believe it's accurate.",
+    "Here is an item I can't get to add up.",
+  ],
   gasps: ["Minus. Fifty. One.", "Lost. Count. Again.", "Ninety more breaths."],
 }
 
@@ -167,6 +180,7 @@ const fitch = Voice {
     "I don't sleep, of course. I merely keep watch with my eyes shut... and my head on your shoulder...",
     "It's very safe in the middle, isn't it? I only mention it. For the sake of the others.",
   ],
+  confides: ["This is for senior ranks only, you understand.", "Intelligence from the front."],
   gasps: ["Call. This. Wind?", "Not. Remotely. Frightened.", "You go first."],
 }
 
@@ -202,6 +216,10 @@ const wick = Voice {
     "I was an egg myself, not four years ago. And somebody stood like this the whole time, and I never even said thank you...",
     "I mustn't drop off. I mean fall asleep. I mustn't say drop... mm...",
     "I've been practising what to say when it hatches. So far I've got 'hello', but it seems a bit much.",
+  ],
+  confides: [
+    "I probably shouldn't say. Oh no, I'm going to.",
+    "Did you know about this? Does everyone know but me?",
   ],
   gasps: ["Is. This. Normal?", "Don't drop. Don't.", "Feet. Can't feel."],
 }
@@ -239,6 +257,7 @@ const mungo = Voice {
     "Call this a blizzard? In the great frost, what you said froze solid, and we didn't hear any of it till spring.",
     "I'm not asleep. I'm remembering with my eyes shut. There's a lot to get through...",
   ],
+  confides: ["I don't hold with gossip. Listen.", "You didn't get this from me."],
   gasps: ["Had. Worse.", "Stop. Fidgeting. Boy.", "Mild, for June."],
 }
 
@@ -271,6 +290,10 @@ const ansel = Voice {
     "Six thousand of us on the ice, all shouting, and I heard her as if the rest were snow... we bowed for two days...",
     "The wind is a B flat, you know. It has been since Sunday. You'd think it would want to go somewhere...",
     "La la la, la la... and then it goes... mm... it'll come to me if I sleep...",
+  ],
+  confides: [
+    "Oh, but you haven't heard! It's practically an opera.",
+    "Come closer, this wants to be done softly.",
   ],
   gasps: ["La. La. Ow.", "Voice. Going. Tragic.", "Wind's. Off key."],
 }
@@ -308,6 +331,7 @@ const quill = Voice {
     "These are wings, you know. I've looked into it. Somebody has been very quiet about that.",
     "What if we're the egg, all nine of us, and the dark is somebody's feet... mm...",
   ],
+  confides: ["Keep looking ahead, and don't react.", "I have been piecing something together."],
   gasps: ["Wind. Means. Something.", "They. Are. Watching.", "Nearly. Flew. Then."],
 }
 

@@ -1,0 +1,136 @@
+// The rumours that reach you, and asking where they came from.
+part of game
+
+// The ledger's entries for all that the penguins have told you, oldest first.
+fn Game.told_to_you(self) -> List<Size> {
+  var entries = List<Size>()
+  for at, telling in @storm.ledger.tellings {
+    if telling.hearer == you { entries.push(at) }
+  }
+
+  entries
+}
+
+fn mentions(wording: Wording, about: [Word]) -> Bool {
+  forms = Set.of(about.map(word => word.meaning.form))
+  wording.words.any(word => forms.has(word.meaning.form))
+}
+
+const turns_till_fresh = 3  // Any sooner, and another version of a story would only be a repeat.
+
+// Returns the memory that he would most like to tell you, of those you haven't heard in that form.
+fn Game.best_rumour(self, about: [Word]) -> Memory? {
+  tellings = @storm.ledger.tellings
+  heard = @told_to_you()
+  untold = @storm.mind(@meeting.neighbour).memories.filter(memory => {
+    is_just_yours = memory.mends == 0 and tellings[memory.heard_in].teller == you
+    is_recent =
+      @last_heard.get(memory.story) is some(turn) and @storm.turn - turn < turns_till_fresh
+    is_repeat = heard.any(entry => tellings[entry].wording.text == memory.wording.text)
+    not is_just_yours and not is_repeat and (not is_recent or mentions(memory.wording, about))
+  })
+
+  untold.max_by(memory => {
+    is_new = not @last_heard.has(memory.story)
+    is_yours = @storm.author(memory) == you
+    (mentions(memory.wording, about), memory.mends > 0, is_yours and is_new, @appeal(memory, heard))
+  })
+}
+
+// He likes what he's fond of, and you like what doesn't sound like something you've heard.
+fn Game.appeal(self, memory: Memory, heard: [Size]) -> Int {
+  echoes =
+    heard.count(entry => mentions(@storm.ledger.tellings[entry].wording, memory.wording.words))
+  bonus = if @storm.author(memory) == you { 6 } else { 0 }
+  @storm.mind(@meeting.neighbour).fondness(memory) + bonus - 4 * echoes
+}
+
+// Every rumour that you hear comes through here, and so goes into the ledger.
+fn Game.confide(edit self, memory: Memory) {
+  _ = @storm.pass_on(@meeting.neighbour, memory)
+  @meeting.rumours_told += 1
+
+  // Scraps don't count as hearing a story, since you'll want to know what they became.
+  if not memory.is_worn { @last_heard[memory.story] = @storm.turn }
+  text = memory.wording.text
+  if @warmth() is :wind {
+    @narrate("He is holding on to something that he heard. This is all that's left of it.")
+    @speak(text)
+  } else if memory.mends == 0 {
+    @speak("Somebody has been saying, \"{text}\" I have that word for word, so far.")
+  } else if @is_thawing() and @meeting.rumours_told == 1 {
+    scraps = memory.wording.words.first_items(2).map(word => word.spelling).join("... ")
+    @narrate("He has just come in from the wind, and the ice is running off his face.")
+    @speak("I had something to tell you. {words.capitalised(scraps)}... wait, it's coming back.")
+    @speak(text)
+  } else {
+    @speak("{@pick(@voice().confides)} {text}")
+  }
+}
+
+fn Game.is_thawing(self) -> Bool {
+  @storm.turn > 0 and huddle.warmth(@meeting.neighbour, @storm.turn - 1) is :wind
+}
+
+fn Game.give_news(edit self, question: Wording) {
+  if @best_rumour(question.words) is some(memory) { return @confide(memory) }
+  if @warmth() is :wind { return @speak("Nothing. All. Gone.") }
+  @speak("Nothing that you haven't heard. Tell me something, and I'll see that it gets round.")
+}
+
+// Returns the entry for the last thing that he told you with these words in it, if there is one.
+fn Game.told_about(self, about: [Word]) -> Size? {
+  tellings = @storm.ledger.tellings
+  @told_to_you().last_where(entry => {
+    tellings[entry].teller == @meeting.neighbour and mentions(tellings[entry].wording, about)
+  })
+}
+
+fn Game.last_told(self) -> Size? {
+  @told_to_you().last_where(entry => @storm.ledger.tellings[entry].teller == @meeting.neighbour)
+}
+
+fn Game.name_source(edit self, question: Wording) {
+  entry = @told_about(question.words) else @last_told() else {
+    if @warmth() is :wind { return @speak("Told. Me. What?") }
+    return @speak("If you mean what I've been saying, nobody told me. That's all my own.")
+  }
+
+  // The first step is his telling you, and he only passes on what he was told.
+  trail = @storm.ledger.trail(entry)
+  if @warmth() is :wind {
+    return @speak("{words.capitalised(@name(trail[1].teller))}. Told. Me.")
+  }
+
+  @speak(@account_of(trail[1..]))
+  origin = trail[trail.size - 1]
+  if origin.teller == you {
+    @narrate("What you said to {@name(origin.hearer)} was: \"{origin.wording.text}\"")
+  }
+}
+
+// How he explains a trail that begins with his being told.
+fn Game.account_of(self, trail: [Telling]) -> Text {
+  told = trail[0]
+  place = scenery.whereabouts(huddle.warmth(told.teller, told.turn))
+  when = "{place}, {(@storm.turn - told.turn).with_noun("shuffle", "shuffles")} back"
+  if told.teller == you {
+    return "Why, you did, {when}. Those were your very words. Weren't they?"
+  }
+
+  var account = "{@name(told.teller)} told me, {when}. What he said was, \"{told.wording.text}\""
+  for at, step in trail[1..] {
+    teller = if step.teller == @meeting.neighbour { "me" } else { @name(step.teller) }
+    account.add("{if at == 0 { " He" } else { ", who" }} had it from {teller}")
+  }
+
+  author = trail[trail.size - 1].teller
+  if trail.size > 1 { account.add(".") }
+  if author == you { return "{account} Oh. So you'd know all about it." }
+  if author == @meeting.neighbour { return "{account} Oh. Oh dear. That isn't how I put it." }
+  "{account} {@name(author)} didn't have it from anyone, so you might be gentle with him."
+}
+
+fn Game.name(self, father: Father) -> Text {
+  if father == you { "you" } else { @storm.mind(father).penguin.title }
+}
