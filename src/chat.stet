@@ -20,6 +20,7 @@ fn Game.greet(edit self) {
 }
 
 fn Game.hear_remark(edit self, remark: Wording) {
+  if @meeting.is_on_rumour and @is_denial(remark) { return @hear_correction(remark) }
   if not remark.words.is_empty() { _ = @storm.say(you, remark) }
   kept = wind.wear(@penguin(), remark.words)
   if @warmth() is :wind { return @gasp_back(kept) }

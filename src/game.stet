@@ -12,7 +12,7 @@ import ./voices { Voice }
 import ./wind
 import ./words { Word, Wording }
 
-part chat, rumours
+part chat, corrections, rumours
 
 pub const remarks_per_turn = 3
 
@@ -23,22 +23,28 @@ pub type Line =
   | aside(Text)  // It's about the game, and not part of the story.
 
 // Your time beside one penguin.
-data Meeting { neighbour: Father, remarks: Int = 0, rumours_told: Int = 0 }
+data Meeting {
+  neighbour: Father,
+  remarks: Int = 0,
+  rumours_told: Int = 0,
+  is_on_rumour: Bool = false,  // A rumour is the subject, so "no" would be about that.
+  disputed: Size? = none,      // a story that he's waiting to hear your version of
+}
 
 pub type Game {
   storm: Storm,
   rng: Rng,
   meeting: Meeting,
   met: Set<Father> = Set(),
-  last_heard: Map<Size, Turn> = Map(),  // for each story
-  times_used: Map<Text, Int> = Map(),   // for each written line
-  lines: List<Line> = [],               // not yet shown
+  heard: List<Memory> = [],            // the rumours that you've been told, oldest first
+  times_used: Map<Text, Int> = Map(),  // for each written line
+  lines: List<Line> = [],              // not yet shown
   pub readonly is_over: Bool = false,
 }
 
 const help = [
   "Type anything to say it to the father beside you. An empty line keeps you quiet.",
-  "You can ask him what he has heard, or who told him (/who).",
+  "You can ask him what he has heard, or who told him (/who), or set him right (/correct).",
   "/shuffle moves on, /quit sleeps out the storm, and /help says this again.",
 ]
 
@@ -67,12 +73,17 @@ pub fn Game.respond(edit self, typed: Str) {
     :unknown_command => return @lines.push(:aside("That isn't a command. /help lists them."))
     :quit => return @finish()
     :shuffle => return @shuffle()
+    _ if @meeting.disputed is some(story) => @accept_correction(story, said)
     :silence => @keep_quiet()
     :ask_news => @give_news(said)
     :ask_source => @name_source(said)
+    :correction => @hear_correction(said)
+    :doubt => @hear_doubt(said)
     :remark => @hear_remark(said)
   }
 
+  // If he has asked for your version, the shuffle waits for it.
+  if @meeting.disputed is not none { return }
   @meeting.remarks += 1
   if @meeting.remarks == remarks_per_turn { @shuffle() }
 }

@@ -63,7 +63,7 @@ test "your words come back changed, much later, from a stranger" {
 
 test "asked who told him, he names each teller back to you" {
   var game = game_with_rumour(each(0..20))
-  trail = game.storm.ledger.trail(game.last_told() else panic("he told you"))
+  trail = game.storm.ledger.trail(game.heard[game.heard.size - 1].heard_in)
   answer = text_of(game.reply("Who told you that?"))
   expect answer.starts_with("{game.name(trail[1].teller)} told me")
   for step in trail[2..] {
@@ -76,4 +76,46 @@ test "asked who told him, he names each teller back to you" {
 test "he names no source for what he hasn't told you" {
   var game = Game(1)
   expect text_of(game.reply("who told you?")).contains("nobody told me")
+}
+
+fn Game.his_version(self, story: Size) -> Text? {
+  @storm.mind(@meeting.neighbour).memory_of(story)?.wording.text
+}
+
+test "a correction replaces his version, and spreads to others who had the story" {
+  var game = game_with_rumour(each(0..10))
+  story = game.heard[game.heard.size - 1].story
+  correction = each("No, my sister is in Leeds", "That's not what I said, she just bakes")
+  game.respond(correction)
+  expect game.his_version(story) == correction
+
+  game.skip_to(huddle.turns - 1)
+  versions = storm.penguins.filter_map(father => game.storm.mind(father).memory_of(story))
+  expect versions.count(memory => memory.is_correction()) >= 4
+}
+
+test "denying a word of the rumour corrects it" {
+  var game = game_with_rumour(10)
+  game.respond("My sister was never missing")
+  expect game.his_version(game.heard[game.heard.size - 1].story) == "My sister was never missing"
+}
+
+test "after a bare no he waits for your version, even on the last remark" {
+  var game = game_with_rumour(1)
+  story = game.heard[game.heard.size - 1].story
+  turn = game.storm.turn
+  neighbour = game.meeting.neighbour
+  for typed in ["/who", "/who", "No!"] { game.respond(typed) }
+  expect game.storm.turn == turn
+
+  version = each("She lives in Leeds", "")
+  game.respond(version)
+  kept = game.storm.mind(neighbour).memory_of(story)?.wording.text
+  expect game.storm.turn == turn + 1 and (kept else "") == version
+}
+
+test "with no rumour to correct, a no is just a remark" {
+  var game = Game(1)
+  game.respond("No, I have a brother")
+  expect game.storm.mind(5).memories.map(memory => memory.is_correction()) == [false]
 }

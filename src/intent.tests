@@ -12,6 +12,12 @@ test "asking for news" {
   expect of(each("Any news?", "what have you heard about Anna")) == :ask_news
 }
 
+test "correcting him" {
+  expect of(each("That's not what I said!", "you've got it wrong", "/correct soup")) == :correction
+  expect of(each("No, she's in Leeds", "Actually it was a kitchen", "no")) == :doubt
+  expect of(each("No way!", "Oh no", "Nobody knows")) == :remark
+}
+
 test "an ordinary remark" {
   expect of(each("I miss my sister's kitchen", "My friend who sails", "The news is bad")) == :remark
 }

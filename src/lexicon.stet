@@ -107,7 +107,7 @@ const small_words = """
   thinking mean means meant see sees saw seen look looks looked hear heard feel feels felt feeling
   seem seems want wants wanted wanna wish use used try tried trying happen happened guess suppose
   believe sounds good fine nice great best better favourite favorite right wrong true sure else
-  whole anyway anymore instead together called named
+  whole anyway anymore instead together named correction misheard mistaken mixed nonsense nah
   """
 
 const small = Set.of(small_words.words().map(word => "{word}"))

@@ -9,13 +9,20 @@ import ./words { Wording }
 // The numbers are entries in the ledger.
 pub data Memory {
   story: Size,       // the first telling, which names the story
+  origin: Size,      // where this version began, which is the same unless it was corrected
   heard_in: Size,    // the telling that brought it to him
   wording: Wording,  // as he has it now
   is_worn: Bool = false,
   mends: Int = 0,  // how often it has been mended on its way
 }
 
-pub type Mind { pub readonly penguin: Penguin, pub readonly memories: List<Memory> = [] }
+pub fn Memory.is_correction(self) -> Bool { @origin != @story }
+
+pub type Mind {
+  pub readonly penguin: Penguin,
+  pub readonly memories: List<Memory> = [],
+  dropped: Map<Size, Size> = Map(),  // the origin of the version that he gave up, for each story
+}
 
 pub fn Mind.new(penguin: Penguin) -> Mind { Mind { penguin } }
 
@@ -23,18 +30,28 @@ pub fn Mind.memory_of(self, story: Size) -> read Memory? {
   @memories.first_where(memory => memory.story == story)
 }
 
-// He keeps one version of each story, and prefers the one that has travelled further.
+// He keeps one version of each story: the latest correction, or the one that has travelled further.
 pub fn Mind.is_news(self, offered: Memory) -> Bool {
+  if @dropped.get(offered.story) is some(origin) and offered.origin <= origin { return false }
   known = @memory_of(offered.story) else return true
-  was_there = known.heard_in == known.story
+  if offered.origin != known.origin { return offered.origin > known.origin }
+  was_there = known.heard_in == known.origin
   offered.mends > known.mends and not was_there
 }
 
 pub fn Mind.hear(edit self, take memory: Memory, warmth: Warmth) {
   if warmth is :wind { wear_down(@penguin, edit memory) }
-  @memories.retain(known => known.story != memory.story)
+  @forget(memory.story)
   @memories.push(memory)
 }
+
+// He gives up a story, and won't take it from anyone again unless it has been corrected.
+pub fn Mind.drop_story(edit self, story: Size) {
+  if @memory_of(story)?.origin is some(origin) { @dropped[story] = origin }
+  @forget(story)
+}
+
+fn Mind.forget(edit self, story: Size) { @memories.retain(known => known.story != story) }
 
 // Takes a turn in this weather.
 pub fn Mind.weather(edit self, warmth: Warmth, edit rng: Rng) {
@@ -65,7 +82,7 @@ pub fn Mind.fondness(self, memory: Memory) -> Int {
 test "a memory is whole until the wind, worn in it, and mended after" {
   var mind = Mind(:osk), rng = random.new(1)
   said = words.parse("I miss my sister's kitchen")
-  mind.hear(Memory { story: 0, heard_in: 0, wording: said }, :middle)
+  mind.hear(Memory { story: 0, origin: 0, heard_in: 0, wording: said }, :middle)
   mind.weather(:shoulder, edit rng)
   expect mind.memories[0].wording == said
 

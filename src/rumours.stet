@@ -1,16 +1,6 @@
 // The rumours that reach you, and asking where they came from.
 part of game
 
-// The ledger's entries for all that the penguins have told you, oldest first.
-fn Game.told_to_you(self) -> List<Size> {
-  var entries = List<Size>()
-  for at, telling in @storm.ledger.tellings {
-    if telling.hearer == you { entries.push(at) }
-  }
-
-  entries
-}
-
 fn mentions(wording: Wording, about: [Word]) -> Bool {
   forms = Set.of(about.map(word => word.meaning.form))
   wording.words.any(word => forms.has(word.meaning.form))
@@ -20,44 +10,47 @@ const turns_till_fresh = 3  // Any sooner, and another version of a story would 
 
 // Returns the memory that he would most like to tell you, of those you haven't heard in that form.
 fn Game.best_rumour(self, about: [Word]) -> Memory? {
-  tellings = @storm.ledger.tellings
-  heard = @told_to_you()
   untold = @storm.mind(@meeting.neighbour).memories.filter(memory => {
-    is_just_yours = memory.mends == 0 and tellings[memory.heard_in].teller == you
-    is_recent =
-      @last_heard.get(memory.story) is some(turn) and @storm.turn - turn < turns_till_fresh
-    is_repeat = heard.any(entry => tellings[entry].wording.text == memory.wording.text)
+    is_just_yours = memory.mends == 0 and @telling(memory).teller == you
+    is_recent = @last_heard(memory) is some(turn) and @storm.turn - turn < turns_till_fresh
+    is_repeat = @heard.any(told => told.wording.text == memory.wording.text)
     not is_just_yours and not is_repeat and (not is_recent or mentions(memory.wording, about))
   })
 
   untold.max_by(memory => {
-    is_new = not @last_heard.has(memory.story)
-    is_yours = @storm.author(memory) == you
-    (mentions(memory.wording, about), memory.mends > 0, is_yours and is_new, @appeal(memory, heard))
+    is_new_of_yours = @storm.author(memory) == you and @last_heard(memory) is none
+    (mentions(memory.wording, about), memory.mends > 0, is_new_of_yours, @appeal(memory))
   })
 }
 
+fn Game.telling(self, memory: Memory) -> read Telling { @storm.ledger.tellings[memory.heard_in] }
+
+// Scraps don't count as hearing a story, since you'll want to know what they became.
+fn Game.last_heard(self, memory: Memory) -> Turn? {
+  latest = try @heard.last_where(told => told.origin == memory.origin and not told.is_worn)
+  @telling(latest).turn
+}
+
 // He likes what he's fond of, and you like what doesn't sound like something you've heard.
-fn Game.appeal(self, memory: Memory, heard: [Size]) -> Int {
-  echoes =
-    heard.count(entry => mentions(@storm.ledger.tellings[entry].wording, memory.wording.words))
+fn Game.appeal(self, memory: Memory) -> Int {
+  echoes = @heard.count(told => mentions(told.wording, memory.wording.words))
   bonus = if @storm.author(memory) == you { 6 } else { 0 }
   @storm.mind(@meeting.neighbour).fondness(memory) + bonus - 4 * echoes
 }
 
 // Every rumour that you hear comes through here, and so goes into the ledger.
 fn Game.confide(edit self, memory: Memory) {
-  _ = @storm.pass_on(@meeting.neighbour, memory)
+  heard_in = @storm.pass_on(@meeting.neighbour, memory)
+  @heard.push(Memory { ..memory, heard_in })
   @meeting.rumours_told += 1
-
-  // Scraps don't count as hearing a story, since you'll want to know what they became.
-  if not memory.is_worn { @last_heard[memory.story] = @storm.turn }
+  @meeting.is_on_rumour = true
   text = memory.wording.text
   if @warmth() is :wind {
     @narrate("He is holding on to something that he heard. This is all that's left of it.")
     @speak(text)
   } else if memory.mends == 0 {
-    @speak("Somebody has been saying, \"{text}\" I have that word for word, so far.")
+    news = if memory.is_correction() { "There's a correction going round. " } else { "" }
+    @speak("{news}Somebody has been saying, \"{text}\" I have that word for word, so far.")
   } else if @is_thawing() and @meeting.rumours_told == 1 {
     scraps = memory.wording.words.first_items(2).map(word => word.spelling).join("... ")
     @narrate("He has just come in from the wind, and the ice is running off his face.")
@@ -78,26 +71,25 @@ fn Game.give_news(edit self, question: Wording) {
   @speak("Nothing that you haven't heard. Tell me something, and I'll see that it gets round.")
 }
 
-// Returns the entry for the last thing that he told you with these words in it, if there is one.
-fn Game.told_about(self, about: [Word]) -> Size? {
-  tellings = @storm.ledger.tellings
-  @told_to_you().last_where(entry => {
-    tellings[entry].teller == @meeting.neighbour and mentions(tellings[entry].wording, about)
+// Returns the last thing that he told you with any of these words in it.
+fn Game.told_about(self, about: [Word]) -> Memory? {
+  @heard.last_where(told => {
+    @telling(told).teller == @meeting.neighbour and mentions(told.wording, about)
   })
 }
 
-fn Game.last_told(self) -> Size? {
-  @told_to_you().last_where(entry => @storm.ledger.tellings[entry].teller == @meeting.neighbour)
+fn Game.last_told(self) -> Memory? {
+  @heard.last_where(told => @telling(told).teller == @meeting.neighbour)
 }
 
 fn Game.name_source(edit self, question: Wording) {
-  entry = @told_about(question.words) else @last_told() else {
+  rumour = @told_about(question.words) else @last_told() else {
     if @warmth() is :wind { return @speak("Told. Me. What?") }
     return @speak("If you mean what I've been saying, nobody told me. That's all my own.")
   }
 
   // The first step is his telling you, and he only passes on what he was told.
-  trail = @storm.ledger.trail(entry)
+  trail = @storm.ledger.trail(rumour.heard_in)
   if @warmth() is :wind {
     return @speak("{words.capitalised(@name(trail[1].teller))}. Told. Me.")
   }

@@ -48,8 +48,16 @@ pub fn Storm.say(edit self, teller: Father, wording: Wording) -> Size {
   require not wording.words.is_empty()
 
   story = @ledger.say(teller, @turn, wording)
-  @deliver(Memory { story, heard_in: story, wording })
+  @deliver(Memory { story, origin: story, heard_in: story, wording })
   story
+}
+
+// You give the penguin beside you a new version of a story, in your own words.
+pub fn Storm.correct(edit self, story: Size, wording: Wording) {
+  require not wording.words.is_empty()
+
+  origin = @ledger.say(you, @turn, wording)
+  @deliver(Memory { story, origin, heard_in: origin, wording })
 }
 
 // A penguin passes on a memory to whoever is beside him. Returns the new entry in the ledger.
@@ -66,7 +74,7 @@ fn Storm.deliver(edit self, take memory: Memory) {
 }
 
 // The father whose own words a memory began as.
-pub fn Storm.author(self, memory: Memory) -> Father { @ledger.tellings[memory.story].teller }
+pub fn Storm.author(self, memory: Memory) -> Father { @ledger.tellings[memory.origin].teller }
 
 table rumours_per_turn(warmth: Warmth) -> Int {
   :wind     => 1
@@ -112,6 +120,7 @@ fn Storm.choose_rumour(edit self, teller: Father, hearer: Father) -> Memory? {
     var appeal = @mind(teller).fondness(memory) + whim
     if memory.mends > 0 { appeal += 3 }
     if @author(memory) == you { appeal += 7 }
+    if memory.is_correction() { appeal += 10 }
     if appeal > best_appeal {
       best = at
       best_appeal = appeal

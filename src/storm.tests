@@ -14,13 +14,13 @@ fn play(seed: Int, look: fn(Storm)) -> Storm {
   }
 }
 
-test "every memory was told to its holder, and descends from the story it names" (seed: Int) {
+test "every memory was told to its holder, and descends from the words it names" (seed: Int) {
   storm = play(seed, _ => {})
   for father in penguins {
     for memory in storm.mind(father).memories {
       trail = storm.ledger.trail(memory.heard_in)
       origin = trail[trail.size - 1]
-      expect trail[0].hearer == father and origin == storm.ledger.tellings[memory.story]
+      expect trail[0].hearer == father and origin == storm.ledger.tellings[memory.origin]
 
       // Any word that no penguin added is one that was really said.
       for word in memory.wording.words {

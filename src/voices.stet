@@ -14,7 +14,8 @@ pub data Voice {
   on_anything: List<Text>,
   drowsy: List<Text>,    // how he runs on in the middle
   confides: List<Text>,  // how he leads up to a rumour
-  gasps: List<Text>,     // all that he can manage in the wind
+  corrected: Text,
+  gasps: List<Text>,  // all that he can manage in the wind
 }
 
 pub fn of(penguin: Penguin) -> Voice {
@@ -64,6 +65,7 @@ const osk = Voice {
     "I wouldn't repeat this, only it's been on my mind.",
     "You'd better hear this from somebody who'll say it gently.",
   ],
+  corrected: "Is that how it is? Then I'm glad to be wrong. I'd like to be wrong about more things.",
   gasps: ["Stay. Close. Here.", "Anyone... out there?", "Still. With you."],
 }
 
@@ -104,6 +106,7 @@ const barnaby = Voice {
     "Here's a morsel for you.",
     "I've been saving this one, it's the nearest thing I have to a snack.",
   ],
+  corrected: "Oh. So there was no fish in it at all? I may have put the fish in myself.",
   gasps: ["So. Very. Hungry.", "Think of squid.", "Wind. Tastes. Bad."],
 }
 
@@ -144,6 +147,7 @@ const pell = Voice {
     "I have been over this twice, and I believe it's accurate.",
     "Here is an item I can't get to add up.",
   ],
+  corrected: "An error! In my figures! Thank you. I feel quite ill. Thank you.",
   gasps: ["Minus. Fifty. One.", "Lost. Count. Again.", "Ninety more breaths."],
 }
 
@@ -181,6 +185,7 @@ const fitch = Voice {
     "It's very safe in the middle, isn't it? I only mention it. For the sake of the others.",
   ],
   confides: ["This is for senior ranks only, you understand.", "Intelligence from the front."],
+  corrected: "Just as I suspected. I was repeating the false version to see who'd crack.",
   gasps: ["Call. This. Wind?", "Not. Remotely. Frightened.", "You go first."],
 }
 
@@ -221,6 +226,7 @@ const wick = Voice {
     "I probably shouldn't say. Oh no, I'm going to.",
     "Did you know about this? Does everyone know but me?",
   ],
+  corrected: "Oh no. Oh, I've told people. I'm so sorry. It's such a relief to be told off, though.",
   gasps: ["Is. This. Normal?", "Don't drop. Don't.", "Feet. Can't feel."],
 }
 
@@ -258,6 +264,7 @@ const mungo = Voice {
     "I'm not asleep. I'm remembering with my eyes shut. There's a lot to get through...",
   ],
   confides: ["I don't hold with gossip. Listen.", "You didn't get this from me."],
+  corrected: "Hm. Mine was better. But have it your way.",
   gasps: ["Had. Worse.", "Stop. Fidgeting. Boy.", "Mild, for June."],
 }
 
@@ -295,6 +302,7 @@ const ansel = Voice {
     "Oh, but you haven't heard! It's practically an opera.",
     "Come closer, this wants to be done softly.",
   ],
+  corrected: "Oh, but that doesn't scan at all! Very well. The truth so seldom does.",
   gasps: ["La. La. Ow.", "Voice. Going. Tragic.", "Wind's. Off key."],
 }
 
@@ -332,6 +340,7 @@ const quill = Voice {
     "What if we're the egg, all nine of us, and the dark is somebody's feet... mm...",
   ],
   confides: ["Keep looking ahead, and don't react.", "I have been piecing something together."],
+  corrected: "A primary source! Then the whole theory collapses. How exciting.",
   gasps: ["Wind. Means. Something.", "They. Are. Watching.", "Nearly. Flew. Then."],
 }
 

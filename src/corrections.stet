@@ -1,0 +1,36 @@
+// Setting a penguin right about a rumour.
+part of game
+
+// Whether a remark puts a "not" before a word of his last rumour, as in "my sister isn't missing".
+fn Game.is_denial(self, remark: Wording) -> Bool {
+  denied = remark.words.filter(word => word.is_denied)
+  @last_told() is some(rumour) and mentions(rumour.wording, denied)
+}
+
+fn Game.hear_doubt(edit self, said: Wording) {
+  if @meeting.is_on_rumour { @hear_correction(said) } else { @hear_remark(said) }
+}
+
+fn Game.hear_correction(edit self, said: Wording) {
+  rumour = @told_about(said.words) else @last_told() else return @hear_remark(said)
+  if not said.words.is_empty() { return @accept_correction(rumour.story, said) }
+
+  @meeting.disputed = rumour.story
+  @speak(if @warmth() is :wind { "No? How, then?" } else { "No? How does it really go, then?" })
+}
+
+// Your version replaces his, and chases the old one round the huddle. If you have none to give, he
+// drops the story.
+fn Game.accept_correction(edit self, story: Size, said: Wording) {
+  @meeting.disputed = none
+  @meeting.is_on_rumour = false
+  if said.words.is_empty() {
+    @storm.mind(@meeting.neighbour).drop_story(story)
+    return @speak(if @warmth() is :wind { "Dropping. It." } else { "Then I'll stop telling it." })
+  }
+
+  @storm.correct(story, said)
+  if @warmth() is :wind { return @speak(wind.gasp(wind.wear(@penguin(), said.words))) }
+  @speak(@voice().corrected)
+  @speak("\"{said.text}\" There. I'll send that round after the other one.")
+}
