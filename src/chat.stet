@@ -5,13 +5,15 @@ fn Game.greet(edit self) {
   voice = @voice()
   is_stranger = not @met.has(@meeting.neighbour)
   if is_stranger { @narrate("Beside you is {voice.look}.") }
-  if @warmth() is :wind {
-    return @speak(
-      if is_stranger { "{@penguin().title}. Talk. Later." } else { "You. Again. Good." }
-    )
+  if @storm.mind(@meeting.neighbour).kindness is some(kind_words) {
+    @recall_kindness(kind_words)
+  } else if @warmth() is :wind {
+    @speak(@pick(voice.gasps))
+  } else {
+    @speak(if is_stranger { voice.hello } else { voice.hello_again })
   }
 
-  @speak(if is_stranger { voice.hello } else { voice.hello_again })
+  if @warmth() is :wind { return }
   if @best_rumour([]) is some(memory) and memory.mends > 0 {
     @confide(memory)
   } else {
@@ -64,10 +66,18 @@ fn Game.reaction(edit self, remark: Wording, kept: [Word]) -> Text {
   phrase.fill(@pick(musings), [("it", it)])
 }
 
-// In the middle, he doesn't stop at an answer. He starts no rumour that you'd have no time for.
+// He doesn't stop at an answer, least of all in the middle. But he starts nothing that you would
+// have no time to reply to.
 fn Game.run_on(edit self) {
+  has_time = @meeting.remarks < remarks_per_turn - 1
+  if has_time and not @meeting.has_shared_worry and not @has_confessed() {
+    if @meeting.remarks > 0 or not @meeting.is_on_rumour { return @share_worry() }
+  }
+
   if @warmth() is not :middle { return }
-  has_time = @meeting.remarks == 1 and @meeting.rumours_told < 2
-  if has_time and @best_rumour([]) is some(memory) { return @confide(memory) }
+  if has_time and @meeting.rumours_told == 0 and @best_rumour([]) is some(memory) {
+    return @confide(memory)
+  }
+
   @speak(@pick(@voice().drowsy))
 }

@@ -32,5 +32,5 @@ fn Game.accept_correction(edit self, story: Size, said: Wording) {
   @storm.correct(story, said)
   if @warmth() is :wind { return @speak(wind.gasp(wind.wear(@penguin(), said.words))) }
   @speak(@voice().corrected)
-  @speak("\"{said.text}\" There. I'll send that round after the other one.")
+  @speak("\"{phrase.with_stop(said.text)}\" There. I'll send that round after the other one.")
 }

@@ -11,8 +11,9 @@ import ./storm { Storm }
 import ./voices { Voice }
 import ./wind
 import ./words { Word, Wording }
+import ./worries { Worry }
 
-part chat, corrections, rumours
+part chat, comfort, corrections, rumours
 
 pub const remarks_per_turn = 3
 
@@ -27,6 +28,7 @@ data Meeting {
   neighbour: Father,
   remarks: Int = 0,
   rumours_told: Int = 0,
+  has_shared_worry: Bool = false,
   is_on_rumour: Bool = false,  // A rumour is the subject, so "no" would be about that.
   disputed: Size? = none,      // a story that he's waiting to hear your version of
 }
@@ -36,6 +38,8 @@ pub type Game {
   rng: Rng,
   meeting: Meeting,
   met: Set<Father> = Set(),
+  confided: Map<Father, Int> = Map(),
+  relieved: Set<Father> = Set(),       // those you comforted after they had confessed
   heard: List<Memory> = [],            // the rumours that you've been told, oldest first
   times_used: Map<Text, Int> = Map(),  // for each written line
   lines: List<Line> = [],              // not yet shown
@@ -44,7 +48,7 @@ pub type Game {
 
 const help = [
   "Type anything to say it to the father beside you. An empty line keeps you quiet.",
-  "You can ask him what he has heard, or who told him (/who), or set him right (/correct).",
+  "You can ask him what he's heard, what's wrong, or who told him. You can correct him, or comfort him. If he doesn't follow, begin the line with /who, /correct or /comfort.",
   "/shuffle moves on, /quit sleeps out the storm, and /help says this again.",
 ]
 
@@ -77,6 +81,8 @@ pub fn Game.respond(edit self, typed: Str) {
     :silence => @keep_quiet()
     :ask_news => @give_news(said)
     :ask_source => @name_source(said)
+    :ask_trouble => @share_worry()
+    :comfort => @hear_comfort(said)
     :correction => @hear_correction(said)
     :doubt => @hear_doubt(said)
     :remark => @hear_remark(said)

@@ -119,3 +119,41 @@ test "with no rumour to correct, a no is just a remark" {
   game.respond("No, I have a brother")
   expect game.storm.mind(5).memories.map(memory => memory.is_correction()) == [false]
 }
+
+// Shuffles until you're beside this father, and returns what happens as you arrive.
+fn Game.shuffle_to(edit self, father: Father) -> Text {
+  loop {
+    lines = @reply("/shuffle")
+    if @meeting.neighbour == father { return text_of(lines) }
+  }
+}
+
+test "whoever you comfort, and wherever, he remembers it and nobody else does" {
+  var game = Game(each(0..3))
+  father = each(storm.penguins)
+  if game.meeting.neighbour != father { _ = game.shuffle_to(father) }
+  game.respond("Don't worry, old <thing>")
+
+  greeting = game.shuffle_to(father)
+  in_wind = game.warmth() is :wind
+  expect greeting.contains(
+    if in_wind { "You. Were. Kind." } else { "\"Don't worry, old <thing>.\"" }
+  )
+  expect storm.penguins.filter(other => game.storm.mind(other).kindness is not none) == [father]
+}
+
+test "a penguin you haven't comforted only knows your face" {
+  var game = Game(1)
+  game.respond("My bicycle is green")
+  expect game.shuffle_to(5).contains(game.voice().hello_again)
+}
+
+test "kindness brings out his confession, and then relieves it" {
+  var game = Game(each(0..8))
+  worry = game.worry()
+  expect speeches(game.reply("What's wrong?")) == [worry.stages[0]]
+  game.respond("/comfort")
+  _ = game.shuffle_to(5)
+  expect speeches(game.reply("What's wrong?")) == [worry.stages[2]]
+  expect speeches(game.reply("I'm here.")) == [worry.relief]
+}

@@ -11,6 +11,8 @@ pub type Intent =
   | silence
   | ask_news
   | ask_source
+  | ask_trouble
+  | comfort
   | correction
   | doubt
   | remark
@@ -27,6 +29,32 @@ const asking_news = """
   any news, the news $, ^ news $, whats new, any gossip, ^ gossip $, the gossip, any rumours,
   any rumors, have you heard $, what have you heard, heard anything, what did you hear,
   tell me something, tell me a story, tell me a rumour, tell me a rumor, what else $, anything else $
+  """
+const asking_trouble = """
+  whats wrong, what is wrong, the matter $, are you ok, are you okay, are you all right,
+  are you alright, ^ you ok, ^ you okay, ^ you alright, how are you, how do you feel, on your mind,
+  bothering you, troubling you, worrying you, are you worried, are you afraid, are you scared,
+  tell me more, tell me about it, tell me about yourself, you can tell me, ^ go on, what happened $,
+  what do you mean, ^ why $, why do you ask, talk about it, something wrong, anything wrong
+  """
+const comforting = """
+  there there, its ok, its okay, its alright, its all right, thats ok, thats okay, thats alright,
+  it is ok, it is okay, it is all right, it is alright, be ok, be okay, be alright, be all right,
+  be fine, dont worry, do not worry, dont be sad, dont be afraid, dont be scared, dont cry,
+  dont blame, dont give up, im sorry, i am sorry, ^ sorry $, so sorry, sorry to hear, sorry about,
+  sorry for your, im here, i am here, im with you, ive got you, not alone, your fault, hug, hugs,
+  cuddle, poor you, you poor, poor thing, cheer up, chin up, take heart, hang in there, lean on me,
+  youre doing, you are doing, you did your best, you did nothing wrong, youre a good,
+  you are a good, youll be a, you will be a, youre brave, you are brave, youre safe, you are safe,
+  proud of you, believe in you, i love you, i like you, care about you, i understand, forgive you,
+  forgive yourself, must be hard, must be so, must be awful, must hurt, sounds hard, you belong,
+  you matter, ill stay, i will stay, ill help, ill stand, well get through, youll make it,
+  you can do it, youll find, youll know, youll remember, shell come, hell come, will come back,
+  shell know, shell find, will hatch, anyone would, happens to everyone, no shame, comfort, im sure
+  """
+const not_comforting = """
+  its your fault, it is your fault, was your fault, all your fault, wont be ok, wont be okay,
+  wont be fine, wont be alright, not be ok, not be fine, never be, ill be, i will be, comfort food
   """
 const correcting = """
   thats wrong, that is wrong, youre wrong, you are wrong, got it wrong, got that wrong, ^ wrong $,
@@ -49,6 +77,8 @@ pub fn of(typed: Str) -> Intent {
   if has_any(line, asking_source) { return :ask_source }
   if has_any(line, asking_news) { return :ask_news }
   if has_any(line, correcting) { return :correction }
+  if has_any(line, asking_trouble) { return :ask_trouble }
+  if has_any(line, comforting) and not has_any(line, not_comforting) { return :comfort }
   if has_any(line, doubting) and not has_any(line, not_doubting) { return :doubt }
   :remark
 }
@@ -58,6 +88,7 @@ fn of_command(name: Str) -> Intent {
     "help" => :help
     "quit" => :quit
     "shuffle" => :shuffle
+    "comfort" => :comfort
     "correct" => :correction
     "who" => :ask_source
     else => :unknown_command

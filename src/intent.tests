@@ -18,6 +18,13 @@ test "correcting him" {
   expect of(each("No way!", "Oh no", "Nobody knows")) == :remark
 }
 
+test "comforting him, or asking what's wrong" {
+  kind = each("There, there", "It wasn't your fault", "No, don't worry", "*hugs*", "/comfort shh")
+  expect of(kind) == :comfort
+  expect of(each("What's wrong?", "are you OK")) == :ask_trouble
+  expect of(each("It's all your fault", "It won't be okay", "I'll be fine")) == :remark
+}
+
 test "an ordinary remark" {
   expect of(each("I miss my sister's kitchen", "My friend who sails", "The news is bad")) == :remark
 }

@@ -21,8 +21,13 @@ pub fn Memory.is_correction(self) -> Bool { @origin != @story }
 pub type Mind {
   pub readonly penguin: Penguin,
   pub readonly memories: List<Memory> = [],
-  dropped: Map<Size, Size> = Map(),  // the origin of the version that he gave up, for each story
+  pub readonly kindness: Text? = none,  // the first thing that you said to comfort him
+  dropped: Map<Size, Size> = Map(),     // the origin of the version that he gave up, for each story
 }
+  // Nothing that happens to him, in the wind or out of it, takes away a word of your kindness.
+  claim every method {
+    if old @kindness is not none { @kindness == old @kindness }
+  }
 
 pub fn Mind.new(penguin: Penguin) -> Mind { Mind { penguin } }
 
@@ -52,6 +57,13 @@ pub fn Mind.drop_story(edit self, story: Size) {
 }
 
 fn Mind.forget(edit self, story: Size) { @memories.retain(known => known.story != story) }
+
+pub fn Mind.be_comforted(edit self, kind_words: Str) {
+  claim @kindness is not none
+  claim if old @kindness is none { @kindness == kind_words }
+
+  if @kindness is none { @kindness = kind_words }
+}
 
 // Takes a turn in this weather.
 pub fn Mind.weather(edit self, warmth: Warmth, edit rng: Rng) {

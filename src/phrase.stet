@@ -28,6 +28,11 @@ pub fn noun(word: Word, owner: Str) -> Text {
   }
 }
 
+// Ends a text with a full stop, unless it has an ending of its own.
+pub fn with_stop(text: Str) -> Text {
+  if text.last_bytes(1) is "." | "!" | "?" { text } else { "{text}." }
+}
+
 // Joins items as in "a, b and c".
 pub fn series(items: [Text]) -> Text {
   if items.size < 2 { return items.join("") }

@@ -50,7 +50,9 @@ fn Game.confide(edit self, memory: Memory) {
     @speak(text)
   } else if memory.mends == 0 {
     news = if memory.is_correction() { "There's a correction going round. " } else { "" }
-    @speak("{news}Somebody has been saying, \"{text}\" I have that word for word, so far.")
+    @speak(
+      "{news}Somebody has been saying, \"{phrase.with_stop(text)}\" I have that word for word, so far."
+    )
   } else if @is_thawing() and @meeting.rumours_told == 1 {
     scraps = memory.wording.words.first_items(2).map(word => word.spelling).join("... ")
     @narrate("He has just come in from the wind, and the ice is running off his face.")
@@ -110,7 +112,7 @@ fn Game.account_of(self, trail: [Telling]) -> Text {
     return "Why, you did, {when}. Those were your very words. Weren't they?"
   }
 
-  var account = "{@name(told.teller)} told me, {when}. What he said was, \"{told.wording.text}\""
+  var account = "{@name(told.teller)} told me, {when}. What he said was, \"{phrase.with_stop(told.wording.text)}\""
   for at, step in trail[1..] {
     teller = if step.teller == @meeting.neighbour { "me" } else { @name(step.teller) }
     account.add("{if at == 0 { " He" } else { ", who" }} had it from {teller}")

@@ -1,0 +1,58 @@
+// A penguin's private worry, and what comes of comforting him.
+part of game
+
+fn Game.worry(self) -> Worry { worries.of(@penguin()) }
+
+// How many stages of his worry he has told you.
+fn Game.stages_told(self) -> Int { @confided.get(@meeting.neighbour) else 0 }
+
+fn Game.has_confessed(self) -> Bool { @stages_told() == @worry().stages.size }
+
+// He gets there a stage at a time, unless you've been kind to him.
+fn Game.share_worry(edit self) {
+  @meeting.has_shared_worry = true
+  @meeting.is_on_rumour = false
+  worry = @worry()
+  if @warmth() is :wind { return @speak(worry.gasp) }
+  if @has_confessed() {
+    return @speak("You know the worst of it now. It's smaller for being said.")
+  }
+
+  trusts_you = @stages_told() > 0 and @storm.mind(@meeting.neighbour).kindness is not none
+  stage = if trusts_you { worry.stages.size - 1 } else { @stages_told() }
+  @confided[@meeting.neighbour] = stage + 1
+  @speak(worry.stages[stage])
+}
+
+fn Game.hear_comfort(edit self, said: Wording) {
+  kind_words = if said.text.is_empty() { "There, there." } else { said.text[..] }
+  @storm.mind(@meeting.neighbour).be_comforted(kind_words)
+
+  // If there's news in it too, as in "I'm sorry, my dog died as well", he passes that on.
+  if said.words.any(word => word.article is :owned) { _ = @storm.say(you, said) }
+  if said.text.is_empty() { @narrate("You lean against him, and say, \"{kind_words}\"") }
+
+  worry = @worry()
+  if @warmth() is :wind {
+    @speak(@pick(["Oh. Thank. You.", "Keeping. That. One.", "Warmer. Now. Somehow."]))
+  } else if @has_confessed() and not @relieved.has(@meeting.neighbour) {
+    @relieved.add(@meeting.neighbour)
+    @speak(worry.relief)
+  } else if @meeting.is_on_rumour {
+    @speak("I know it's only something I heard. But it had got in under the feathers.")
+    @speak(@pick(worry.thanks))
+  } else {
+    @speak(@pick(worry.thanks))
+  }
+
+  @meeting.is_on_rumour = false
+}
+
+fn Game.recall_kindness(edit self, kind_words: Str) {
+  if @warmth() is :wind {
+    @narrate("He works himself round until he is between you and the worst of it.")
+    @speak("You. Were. Kind.")
+  } else {
+    @speak(phrase.fill(@worry().remembers, [("words", phrase.with_stop(kind_words))]))
+  }
+}
