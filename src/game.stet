@@ -13,7 +13,7 @@ import ./wind
 import ./words { Word, Wording }
 import ./worries { Worry }
 
-part chat, comfort, corrections, rumours
+part chat, clearing, comfort, corrections, rumours
 
 pub const remarks_per_turn = 3
 
@@ -21,6 +21,7 @@ pub type Line =
   | heading(Text)
   | narration(Text)
   | speech(speaker: Text, text: Text)
+  | pause
   | aside(Text)  // It's about the game, and not part of the story.
 
 // Your time beside one penguin.
@@ -33,6 +34,8 @@ data Meeting {
   disputed: Size? = none,      // a story that he's waiting to hear your version of
 }
 
+type Stage = storm | last_words | over
+
 pub type Game {
   storm: Storm,
   rng: Rng,
@@ -43,7 +46,8 @@ pub type Game {
   heard: List<Memory> = [],            // the rumours that you've been told, oldest first
   times_used: Map<Text, Int> = Map(),  // for each written line
   lines: List<Line> = [],              // not yet shown
-  pub readonly is_over: Bool = false,
+  murmured: List<Memory> = [],         // the rumours that have been told to eggs
+  stage: Stage = :storm,
 }
 
 const help = [
@@ -65,17 +69,20 @@ pub fn Game.new(seed: Int) -> Game {
   game
 }
 
+pub fn Game.is_over(self) -> Bool { @stage is :over }
+
 // Returns what has happened since the last call.
 pub fn Game.take_lines(edit self) -> List<Line> { replace(edit @lines, []) }
 
 pub fn Game.respond(edit self, typed: Str) {
-  require not @is_over
+  require not @is_over()
 
   said = words.parse(intent.spoken(typed))
   match intent.of(typed) {
     :help => return @show_help()
     :unknown_command => return @lines.push(:aside("That isn't a command. /help lists them."))
     :quit => return @finish()
+    _ if @stage is :last_words => return @close(said.text)
     :shuffle => return @shuffle()
     _ if @meeting.disputed is some(story) => @accept_correction(story, said)
     :silence => @keep_quiet()
@@ -94,17 +101,12 @@ pub fn Game.respond(edit self, typed: Str) {
   if @meeting.remarks == remarks_per_turn { @shuffle() }
 }
 
-pub fn Game.finish(edit self) {
-  @lines.push(:heading("The storm clears"))
-  @is_over = true
-}
-
 fn Game.show_help(edit self) {
   for line in help { @lines.push(:aside(line)) }
 }
 
 fn Game.shuffle(edit self) {
-  if @storm.is_last_turn() { return @finish() }
+  if @storm.is_last_turn() { return @clear_up() }
   @storm.shuffle()
   @arrive()
 }

@@ -23,7 +23,7 @@ test "everyone shuffles after three remarks, and a command isn't a remark" {
 
 test "the storm clears after you've stood beside everyone twice" {
   var game = Game(1), remarks = 0
-  while not game.is_over {
+  while game.stage is :storm {
     game.respond("my dog")
     remarks += 1
   }
@@ -42,6 +42,7 @@ fn text_of(lines: [Line]) -> Text {
   lines
     .map(line => match line {
       :heading(text) | :narration(text) | :aside(text) | :speech(_, text) => text
+      :pause => ""
     })
     .join("\n")
 }
@@ -156,4 +157,27 @@ test "kindness brings out his confession, and then relieves it" {
   _ = game.shuffle_to(5)
   expect speeches(game.reply("What's wrong?")) == [worry.stages[2]]
   expect speeches(game.reply("I'm here.")) == [worry.relief]
+}
+
+test "when the storm clears, each murmurs one thing that he remembers, even if you leave early" {
+  var game = Game(each(0..10))
+  for typed in ["I miss my sister's kitchen", "There, there"] { game.respond(typed) }
+  lines = game.reply("/quit")
+  expect game.is_over() and game.storm.is_last_turn()
+  expect speeches(lines).size == 8 and speeches(lines).has("There, there.")
+  for father in storm.penguins {
+    mind = game.storm.mind(father)
+    remembered = mind.memories.map(memory => memory.wording.text) + [mind.kindness else ""]
+    expect remembered.any(text => lines.has(:speech(mind.penguin.title, phrase.with_stop(text))))
+    expect mind.memories.all(memory => not memory.is_worn)
+  }
+}
+
+test "you have the last word, and then see how your first ones travelled" {
+  var game = Game(each(0..10))
+  game.respond("I miss my sister's kitchen")
+  while game.stage is :storm { game.respond("/shuffle") }
+  ending = text_of(game.reply("Hello, little one"))
+  expect game.is_over() and ending.starts_with("\"Hello, little one.\"")
+  expect ending.contains("You told {game.name(5)}: \"I miss my sister's kitchen\"")
 }

@@ -25,7 +25,7 @@ fn play(seed: Int) {
   var game = Game(seed), input = io.stdin()
   loop {
     io.write_stdout(screen.render(game.take_lines(), width()))
-    if game.is_over { return }
+    if game.is_over() { return }
 
     io.write_stdout("\n")
     if input.read_line() is some(bytes) {

@@ -1,16 +1,17 @@
 // What one penguin remembers, and what the weather does to it.
 import random { Rng }
 import ./cast { Penguin }
-import ./huddle { Warmth }
+import ./huddle { Father, Warmth, you }
 import ./thaw
 import ./wind
 import ./words { Wording }
 
-// The numbers are entries in the ledger.
+// `story`, `origin` and `heard_in` are entries in the ledger.
 pub data Memory {
   story: Size,       // the first telling, which names the story
   origin: Size,      // where this version began, which is the same unless it was corrected
   heard_in: Size,    // the telling that brought it to him
+  author: Father,    // who spoke at the origin
   wording: Wording,  // as he has it now
   is_worn: Bool = false,
   mends: Int = 0,  // how often it has been mended on its way
@@ -91,10 +92,28 @@ pub fn Mind.fondness(self, memory: Memory) -> Int {
   memory.wording.words.map(word => @penguin.care_for(word)).max() else 0
 }
 
+pub type Murmur = kindness(Text) | rumour(Memory) | own_thought
+
+// What he tells his egg. If he can, he chooses a mended story that isn't among those `taken`.
+pub fn Mind.murmur(self, speaks_of_you: Bool, taken: [Size]) -> Murmur {
+  claim match result {
+    :kindness(kind_words) => @kindness == kind_words
+    :rumour(memory) => @memories.has(memory)
+    :own_thought => @memories.is_empty()
+  }
+
+  if speaks_of_you and @kindness is some(kind_words) { return :kindness(kind_words) }
+  dearest = @memories.max_by(memory => {
+    (not taken.has(memory.story), memory.mends > 0, memory.author == you, @fondness(memory))
+  })
+
+  if dearest is some(memory) { :rumour(memory) } else { :own_thought }
+}
+
 test "a memory is whole until the wind, worn in it, and mended after" {
   var mind = Mind(:osk), rng = random.new(1)
   said = words.parse("I miss my sister's kitchen")
-  mind.hear(Memory { story: 0, origin: 0, heard_in: 0, wording: said }, :middle)
+  mind.hear(Memory { story: 0, origin: 0, author: you, heard_in: 0, wording: said }, :middle)
   mind.weather(:shoulder, edit rng)
   expect mind.memories[0].wording == said
 

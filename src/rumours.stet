@@ -18,7 +18,7 @@ fn Game.best_rumour(self, about: [Word]) -> Memory? {
   })
 
   untold.max_by(memory => {
-    is_new_of_yours = @storm.author(memory) == you and @last_heard(memory) is none
+    is_new_of_yours = memory.author == you and @last_heard(memory) is none
     (mentions(memory.wording, about), memory.mends > 0, is_new_of_yours, @appeal(memory))
   })
 }
@@ -34,7 +34,7 @@ fn Game.last_heard(self, memory: Memory) -> Turn? {
 // He likes what he's fond of, and you like what doesn't sound like something you've heard.
 fn Game.appeal(self, memory: Memory) -> Int {
   echoes = @heard.count(told => mentions(told.wording, memory.wording.words))
-  bonus = if @storm.author(memory) == you { 6 } else { 0 }
+  bonus = if memory.author == you { 6 } else { 0 }
   @storm.mind(@meeting.neighbour).fondness(memory) + bonus - 4 * echoes
 }
 

@@ -15,6 +15,8 @@ pub table whereabouts(warmth: Warmth) -> Str {
 
 pub fn at(turn: Turn) -> Str { passages[turn] }
 
+pub const clearing = "The wind stops, and everyone leans for a moment on nothing. There are stars right down to the ice. The huddle loosens into nine fathers, and the last of the frost goes out of their heads."
+
 // One for each turn. They follow your path round the huddle, which is the same in every storm.
 const passages: List<Text> = [
   "It has been dark for five weeks and blowing for two days. Nine fathers stand pressed together on the sea ice, each with an egg on his feet. One of them is you.",

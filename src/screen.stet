@@ -18,6 +18,7 @@ pub fn render(lines: [Line], width: Int?) -> Text {
       :heading(text) => "\n{paragraph("~ {text} ~", "  ", "  ", width)}\n"
       :narration(text) => paragraph(text, "  ", "  ", width)
       :speech(speaker, text) => paragraph("{speaker}: {text}", "    ", "      ", width)
+      :pause => "\n"
       :aside(text) => paragraph("({text})", "  ", "   ", width)
     })
   }

@@ -43,12 +43,17 @@ pub fn Storm.shuffle(edit self) {
   @gossip()
 }
 
+// The wind stops, so whoever was in it thaws.
+pub fn Storm.clear(edit self) {
+  for edit each in @minds { each.weather(:middle, edit @rng) }
+}
+
 // A father says something of his own to the penguin beside him. Returns the new story.
 pub fn Storm.say(edit self, teller: Father, wording: Wording) -> Size {
   require not wording.words.is_empty()
 
   story = @ledger.say(teller, @turn, wording)
-  @deliver(Memory { story, origin: story, heard_in: story, wording })
+  @deliver(Memory { story, origin: story, author: teller, heard_in: story, wording })
   story
 }
 
@@ -57,7 +62,7 @@ pub fn Storm.correct(edit self, story: Size, wording: Wording) {
   require not wording.words.is_empty()
 
   origin = @ledger.say(you, @turn, wording)
-  @deliver(Memory { story, origin, heard_in: origin, wording })
+  @deliver(Memory { story, origin, author: you, heard_in: origin, wording })
 }
 
 // A penguin passes on a memory to whoever is beside him. Returns the new entry in the ledger.
@@ -72,9 +77,6 @@ fn Storm.deliver(edit self, take memory: Memory) {
   warmth = @warmth(hearer)
   if hearer != you { @mind(hearer).hear(memory, warmth) }
 }
-
-// The father whose own words a memory began as.
-pub fn Storm.author(self, memory: Memory) -> Father { @ledger.tellings[memory.origin].teller }
 
 table rumours_per_turn(warmth: Warmth) -> Int {
   :wind     => 1
@@ -119,7 +121,7 @@ fn Storm.choose_rumour(edit self, teller: Father, hearer: Father) -> Memory? {
 
     var appeal = @mind(teller).fondness(memory) + whim
     if memory.mends > 0 { appeal += 3 }
-    if @author(memory) == you { appeal += 7 }
+    if memory.author == you { appeal += 7 }
     if memory.is_correction() { appeal += 10 }
     if appeal > best_appeal {
       best = at

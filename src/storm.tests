@@ -21,6 +21,7 @@ test "every memory was told to its holder, and descends from the words it names"
       trail = storm.ledger.trail(memory.heard_in)
       origin = trail[trail.size - 1]
       expect trail[0].hearer == father and origin == storm.ledger.tellings[memory.origin]
+      expect memory.author == origin.teller
 
       // Any word that no penguin added is one that was really said.
       for word in memory.wording.words {

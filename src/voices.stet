@@ -16,6 +16,7 @@ pub data Voice {
   confides: List<Text>,  // how he leads up to a rumour
   corrected: Text,
   gasps: List<Text>,  // all that he can manage in the wind
+  bends: Text,        // how he turns to his egg when the storm clears
 }
 
 pub fn of(penguin: Penguin) -> Voice {
@@ -67,6 +68,7 @@ const osk = Voice {
   ],
   corrected: "Is that how it is? Then I'm glad to be wrong. I'd like to be wrong about more things.",
   gasps: ["Stay. Close. Here.", "Anyone... out there?", "Still. With you."],
+  bends: "Osk looks once towards the sea, and then down.",
 }
 
 const barnaby = Voice {
@@ -108,6 +110,7 @@ const barnaby = Voice {
   ],
   corrected: "Oh. So there was no fish in it at all? I may have put the fish in myself.",
   gasps: ["So. Very. Hungry.", "Think of squid.", "Wind. Tastes. Bad."],
+  bends: "Barnaby lifts what is left of his stomach out of the way.",
 }
 
 const pell = Voice {
@@ -149,6 +152,7 @@ const pell = Voice {
   ],
   corrected: "An error! In my figures! Thank you. I feel quite ill. Thank you.",
   gasps: ["Minus. Fifty. One.", "Lost. Count. Again.", "Ninety more breaths."],
+  bends: "Pell counts everyone, gets nine, and bends.",
 }
 
 const fitch = Voice {
@@ -187,6 +191,7 @@ const fitch = Voice {
   confides: ["This is for senior ranks only, you understand.", "Intelligence from the front."],
   corrected: "Just as I suspected. I was repeating the false version to see who'd crack.",
   gasps: ["Call. This. Wind?", "Not. Remotely. Frightened.", "You go first."],
+  bends: "Fitch makes sure that nobody is watching, and uses quite a small voice.",
 }
 
 const wick = Voice {
@@ -228,6 +233,7 @@ const wick = Voice {
   ],
   corrected: "Oh no. Oh, I've told people. I'm so sorry. It's such a relief to be told off, though.",
   gasps: ["Is. This. Normal?", "Don't drop. Don't.", "Feet. Can't feel."],
+  bends: "Wick checks his egg, and finds that it is still there.",
 }
 
 const mungo = Voice {
@@ -266,6 +272,7 @@ const mungo = Voice {
   confides: ["I don't hold with gossip. Listen.", "You didn't get this from me."],
   corrected: "Hm. Mine was better. But have it your way.",
   gasps: ["Had. Worse.", "Stop. Fidgeting. Boy.", "Mild, for June."],
+  bends: "Mungo creaks down to the grey thing on his feet.",
 }
 
 const ansel = Voice {
@@ -304,6 +311,7 @@ const ansel = Voice {
   ],
   corrected: "Oh, but that doesn't scan at all! Very well. The truth so seldom does.",
   gasps: ["La. La. Ow.", "Voice. Going. Tragic.", "Wind's. Off key."],
+  bends: "Ansel, for once, doesn't sing it.",
 }
 
 const quill = Voice {
@@ -342,6 +350,7 @@ const quill = Voice {
   confides: ["Keep looking ahead, and don't react.", "I have been piecing something together."],
   corrected: "A primary source! Then the whole theory collapses. How exciting.",
   gasps: ["Wind. Means. Something.", "They. Are. Watching.", "Nearly. Flew. Then."],
+  bends: "Quill takes his eyes off the stars.",
 }
 
 test "a gasp is three words at most" {

@@ -7,6 +7,7 @@ pub data Worry {
   thanks: List<Text>,  // for comfort before he has confessed
   relief: Text,        // for comfort after
   remembers: Text,     // when you meet again. <words> is what you said.
+  afterwards: Text,    // what you see when the storm clears, if he had that relief
 }
 
 pub fn of(penguin: Penguin) -> Worry {
@@ -35,6 +36,7 @@ const osk = Worry {
   ],
   relief: "...You could stand in the gap, if you wanted. Just till the next shuffle. It's a good place. It's hardly been used.",
   remembers: "It's you. You said, \"<words>\" I had that with me at the very front, and I didn't look out to sea once.",
+  afterwards: "Somebody has drifted into the gap beside him, and he lets it happen.",
 }
 
 const barnaby = Worry {
@@ -47,6 +49,7 @@ const barnaby = Worry {
   thanks: ["Oh. That's very nearly as good as a meal.", "You're a dear. I shall make that last."],
   relief: "I did come back, didn't I? Six steps there and six steps back. I'd only been counting the first six.",
   remembers: "It's you! \"<words>\" I've been living on that. A nibble every shuffle, and there's still some left.",
+  afterwards: "He has turned his feet to face inland.",
 }
 
 const pell = Worry {
@@ -62,6 +65,7 @@ const pell = Worry {
   ],
   relief: "I stopped. Did you notice? While you were saying that, I wasn't counting anything. I've no idea how long it took.",
   remembers: "You said, \"<words>\" I have been over it three hundred and six times, and it comes out the same every time.",
+  afterwards: "Something under him knocks twice. He doesn't write it down anywhere.",
 }
 
 const fitch = Worry {
@@ -77,6 +81,7 @@ const fitch = Worry {
   ],
   relief: "You're still standing there. I told you, and you're still standing there. Perhaps I could tell Osk. In the spring. If you were nearby.",
   remembers: "Lieutenant. You once said to me, \"<words>\" I've had a number of honours, but that's the one I actually got.",
+  afterwards: "Then he sets off towards Osk, an inch at a time, with no speech prepared.",
 }
 
 const wick = Worry {
@@ -92,6 +97,7 @@ const wick = Worry {
   ],
   relief: "I did pick it up again. I've been picking it up ever since, sort of. Is that all it is? Is that what everyone's doing?",
   remembers: "It's you! You said, \"<words>\" I say it to the egg now. I do your voice.",
+  afterwards: "It is nearly a minute before he checks again.",
 }
 
 const mungo = Worry {
@@ -107,6 +113,7 @@ const mungo = Worry {
   ],
   relief: "Hm. Well. I suppose I keep the wind off somebody. ...It's a good stone, you know. It's got a little white line round it.",
   remembers: "Oh, it's you. \"<words>\" Sentimental rubbish. I've thought of nothing else.",
+  afterwards: "Wick has come over to ask him something about feet, and he is explaining it.",
 }
 
 const ansel = Worry {
@@ -122,6 +129,7 @@ const ansel = Worry {
   ],
   relief: "Perhaps I only need the five. I could sing those, and stop, and whoever finishes it... oh. Oh, that's how it's meant to work, isn't it?",
   remembers: "That voice! You said, \"<words>\" I've set it to music. It's the one thing I'm sure of the end of.",
+  afterwards: "He hums five notes, and leaves room for two.",
 }
 
 const quill = Worry {
@@ -137,6 +145,7 @@ const quill = Worry {
   ],
   relief: "You're only beside me because you were nearest. And yet it counts. Oh, that's a much better theory.",
   remembers: "You came back! They never do. You said, \"<words>\" I've decided that's what it says on the band.",
+  afterwards: "He goes on looking at it. It's the nearest thing, and it will do.",
 }
 
 test "a worry can be gasped in three words, and has three stages" {

@@ -1,0 +1,89 @@
+// The end of the storm, when each father murmurs one thing to his egg.
+part of game
+
+const most_kindnesses = 3  // Any more, and the rumours would have no ending.
+const most_journeys = 3
+
+// You sleep through whatever is left of the storm, and everyone still takes his turns.
+pub fn Game.finish(edit self) {
+  if @stage is :storm {
+    if not @storm.is_last_turn() {
+      @narrate("You doze off on your feet. The huddle carries you round, and talks over your head.")
+    }
+
+    while not @storm.is_last_turn() { @storm.shuffle() }
+    @clear_up()
+  }
+
+  @close("")
+}
+
+fn Game.clear_up(edit self) {
+  @storm.clear()
+  @stage = :last_words
+  @lines.push(:heading("The storm clears"))
+  @narrate(scenery.clearing)
+  speaks_of_you = @those_who_murmur_kindness()
+  for father in storm.penguins {
+    mind = copy @storm.mind(father)
+    murmur = mind.murmur(speaks_of_you.has(father), @murmured.map(memory => memory.story))
+    text = match murmur {
+      :kindness(kind_words) => phrase.with_stop(kind_words)
+      :rumour(memory) => phrase.with_stop(memory.wording.text)
+      :own_thought => cast.slip(mind.penguin)
+    }
+
+    if murmur is :rumour(memory) { @murmured.push(memory) }
+    @lines.push(:pause)
+    @narrate(voices.of(mind.penguin).bends)
+    @lines.push(:speech(mind.penguin.title, text))
+    if @relieved.has(father) { @narrate(worries.of(mind.penguin).afterwards) }
+  }
+
+  @lines.push(:pause)
+  @narrate("That leaves you. What do you tell your egg?")
+}
+
+// Those who told you everything come first, and no two say the same thing.
+fn Game.those_who_murmur_kindness(self) -> List<Father> {
+  var chosen = List<Father>()
+  for father in storm.penguins.sorted_by(each => not @relieved.has(each)) {
+    kindness = @storm.mind(father).kindness
+    is_taken = chosen.any(other => @storm.mind(other).kindness == kindness)
+    if kindness is not none and not is_taken and chosen.size < most_kindnesses {
+      chosen.push(father)
+    }
+  }
+
+  chosen
+}
+
+fn Game.close(edit self, last_words: Str) {
+  @stage = :over
+  if last_words.is_empty() {
+    @narrate("You only breathe on it. It seems to know what you mean.")
+  } else {
+    @narrate("\"{phrase.with_stop(last_words)}\"")
+    @narrate("It's warm in there, and there is no wind. It keeps every word.")
+  }
+
+  yours = @murmured.filter(memory => memory.author == you and memory.mends > 0)
+  if yours.is_empty() { return }
+  @lines.push(:heading("How your words got there"))
+  for at, memory in yours.sorted_by(each => -each.mends).first_items(most_journeys) {
+    if at > 0 { @lines.push(:pause) }
+    @show_journey(memory)
+  }
+}
+
+fn Game.show_journey(edit self, memory: Memory) {
+  var steps = @storm.ledger.trail(memory.heard_in).reversed().map(step => {
+    ("{words.capitalised(@name(step.teller))} told {@name(step.hearer)}", step.wording.text)
+  })
+
+  steps.push(("{@name(@telling(memory).hearer)} told his egg", memory.wording.text))
+  for at, (who_told, text) in steps {
+    is_same = at > 0 and steps[at - 1].1 == text
+    @narrate(if is_same { "{who_told} the same." } else { "{who_told}: \"{text}\"" })
+  }
+}
