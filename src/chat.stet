@@ -21,13 +21,13 @@ fn Game.greet(edit self) {
   }
 }
 
-fn Game.hear_remark(edit self, remark: Wording) {
+fn Game.hear_remark(edit self, remark: Wording, is_question: Bool = false) {
   if @meeting.is_on_rumour and @is_denial(remark) { return @hear_correction(remark) }
   if not remark.words.is_empty() { _ = @storm.say(you, remark) }
   kept = wind.wear(@penguin(), remark.words)
   if @warmth() is :wind { return @gasp_back(kept) }
 
-  @speak(@reaction(remark, kept))
+  @speak(if is_question { @pick(@voice().on_question) } else { @reaction(remark, kept) })
   @run_on()
 }
 
@@ -56,7 +56,7 @@ fn Game.reaction(edit self, remark: Wording, kept: [Word]) -> Text {
   penguin = @penguin()
   dearest = kept.max_by(word => (word.is_noun(), penguin.care_for(word)))
     else return @pick(voice.on_anything)
-  it = if dearest.is_noun() { phrase.noun(dearest, "your") } else { dearest.meaning.form }
+  it = if dearest.is_noun() { phrase.noun(dearest, "your") } else { dearest.spelling }
   echo = if dearest.is_denied { "" } else { "{words.capitalised(it)}... " }
   if remark.has_mood(:heavy) { return echo + @pick(voice.on_sorrow) }
   if remark.has_mood(:glad) { return echo + @pick(voice.on_joy) }

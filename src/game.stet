@@ -2,7 +2,7 @@
 import random { Rng }
 import ./cast { Penguin }
 import ./huddle { Father, Turn, Warmth, you }
-import ./intent { Intent }
+import ./intent { SmallTalk }
 import ./ledger { Telling }
 import ./mind { Memory }
 import ./phrase
@@ -13,7 +13,7 @@ import ./wind
 import ./words { Word, Wording }
 import ./worries { Worry }
 
-part chat, clearing, comfort, corrections, rumours
+part chat, clearing, comfort, corrections, rumours, small_talk
 
 pub const remarks_per_turn = 3
 
@@ -92,6 +92,8 @@ pub fn Game.respond(edit self, typed: Str) {
     :comfort => @hear_comfort(said)
     :correction => @hear_correction(said)
     :doubt => @hear_doubt(said)
+    :small_talk(topic) => @make_small_talk(topic)
+    :question => if not @answer(said) { @hear_remark(said, is_question: true) }
     :remark => @hear_remark(said)
   }
 

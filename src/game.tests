@@ -181,3 +181,11 @@ test "you have the last word, and then see how your first ones travelled" {
   expect game.is_over() and ending.starts_with("\"Hello, little one.\"")
   expect ending.contains("You told {game.name(5)}: \"I miss my sister's kitchen\"")
 }
+
+test "small talk is answered, and isn't passed on" {
+  var game = Game(each(0..8))
+  expect speeches(game.reply("How is your egg?"))[0] == game.voice().egg
+  other = game.storm.mind(0).penguin
+  expect speeches(game.reply("what do you think of {other.name}")) == [voices.of(other).reputation]
+  expect game.storm.mind(5).memories.is_empty()
+}

@@ -15,12 +15,17 @@ pub type Intent =
   | comfort
   | correction
   | doubt
+  | small_talk(SmallTalk)
+  | question
   | remark
+
+pub type SmallTalk = name | egg | whereabouts | insult | hello | goodbye | thanks | wonder
 
 // Each list has phrases in lower case and without apostrophes, separated by commas. A ^ stands for
 // the start of the line, and a $ for its end.
 const asking_source = """
-  who told, who said, who says, says who, whos saying, whos been saying, who gave you, from whom,
+  ^ who told, who told you, who told him, ^ who said, who said that, ^ who says, says who,
+  whos saying, whos been saying, who gave you, from whom,
   from who $, where did you hear, whered you hear, where did you get that, how do you know,
   where did that come from, who did you hear, who did you get, who started, how did you hear,
   ^ who $
@@ -42,7 +47,8 @@ const comforting = """
   it is ok, it is okay, it is all right, it is alright, be ok, be okay, be alright, be all right,
   be fine, dont worry, do not worry, dont be sad, dont be afraid, dont be scared, dont cry,
   dont blame, dont give up, im sorry, i am sorry, ^ sorry $, so sorry, sorry to hear, sorry about,
-  sorry for your, im here, i am here, im with you, ive got you, not alone, your fault, hug, hugs,
+  sorry for your, im here, i am here, im with you, ive got you, not alone, your fault, ^ hug, ^ hugs,
+  a hug, hug you, hugs you, sounds awful, sounds terrible, sounds lonely,
   cuddle, poor you, you poor, poor thing, cheer up, chin up, take heart, hang in there, lean on me,
   youre doing, you are doing, you did your best, you did nothing wrong, youre a good,
   you are a good, youll be a, you will be a, youre brave, you are brave, youre safe, you are safe,
@@ -50,24 +56,44 @@ const comforting = """
   forgive yourself, must be hard, must be so, must be awful, must hurt, sounds hard, you belong,
   you matter, ill stay, i will stay, ill help, ill stand, well get through, youll make it,
   you can do it, youll find, youll know, youll remember, shell come, hell come, will come back,
-  shell know, shell find, will hatch, anyone would, happens to everyone, no shame, comfort, im sure
+  shell know, shell find, will hatch, anyone would, happens to everyone, no shame,
+  ^ comfort, im sure he, im sure she, im sure it, im sure you, im sure they, im sure your,
+  im sure hes, im sure shes, im sure its, im sure youll, ^ there now, ^ shh, i hope he, i hope she,
+  i hope you, i hope your, i hope they
   """
 const not_comforting = """
   its your fault, it is your fault, was your fault, all your fault, wont be ok, wont be okay,
-  wont be fine, wont be alright, not be ok, not be fine, never be, ill be, i will be, comfort food
+  wont be fine, wont be alright, not be ok, not be fine, never be, ill be, i will be, comfort food,
+  sorry i
   """
 const correcting = """
   thats wrong, that is wrong, youre wrong, you are wrong, got it wrong, got that wrong, ^ wrong $,
   not what i said, not what i meant, not how it, not what happened, thats not right, not true,
-  isnt true, isnt right, isnt what i, i never said, i didnt say, what i said was, i only said,
-  i actually said, you misheard, youre mistaken, ^ correction, thats not it, mixed up
+  isnt true, isnt right, isnt what i, never said that, didnt say that, what i said was, i only said,
+  i actually said, you misheard, youre mistaken, ^ correction, thats not it, it mixed up
   """
 const doubting = """
   ^ no, ^ nope, ^ nah, ^ actually, ^ well actually, ^ not quite, ^ not exactly, ^ nonsense, i said,
   i meant, shes fine, hes fine, theyre fine, is fine, is alive, shes alive, hes alive, shes not,
-  hes not, she isnt, he isnt, she is not, he is not, they arent, theyre not, it wasnt, it isnt
+  hes not, she isnt, he isnt, she is not, he is not, they arent, theyre not, it wasnt, it isnt,
+  i never said, i didnt say, its not, it was my, it was just
   """
 const not_doubting = "^ no way, ^ no one, ^ no idea, ^ no wonder, ^ no thanks, ^ no problem"
+const asking = """
+  ^ do you, ^ did you, ^ are you, ^ have you, ^ can you, ^ would you, ^ will you, ^ what do, ^ what is,
+  ^ whats, ^ how do, ^ why do, ^ why are, ^ who is, ^ whos, ^ is it, ^ is there, ^ tell me about
+  """
+
+table phrases_for(topic: SmallTalk) -> Str {
+  :name        => "your name, who are you"
+  :egg         => "your egg, hows the egg, how is the egg"
+  :whereabouts => "where are we, where am i, why are we here"
+  :insult      => "shut up, go away, an idiot $, you idiot, hate you, youre stupid, youre boring, your fault"
+  :hello       => "^ hello, ^ hi, ^ hey, ^ good evening, ^ good morning, to meet you, to see you"
+  :goodbye     => "^ bye, ^ goodbye, ^ goodnight, ^ good night, ^ see you"
+  :thanks      => "^ thanks, ^ thank you"
+  :wonder      => "^ wow, ^ oh no, ^ oh dear, ^ no way, ^ really $, ^ how, ^ thats, ^ what a, ^ haha, ^ lol"
+}
 
 pub fn of(typed: Str) -> Intent {
   if typed.is_empty() { return :silence }
@@ -80,7 +106,18 @@ pub fn of(typed: Str) -> Intent {
   if has_any(line, asking_trouble) { return :ask_trouble }
   if has_any(line, comforting) and not has_any(line, not_comforting) { return :comfort }
   if has_any(line, doubting) and not has_any(line, not_doubting) { return :doubt }
-  :remark
+  if small_talk_in(typed, line) is some(topic) { return :small_talk(topic) }
+  if typed.ends_with("?") or has_any(line, asking) { :question } else { :remark }
+}
+
+// A pleasantry with news in it, such as "Hello, I miss my sister", is a remark.
+fn small_talk_in(typed: Str, line: Str) -> SmallTalk? {
+  topic = try SmallTalk.all.first_where(each => has_any(line, phrases_for(each)))
+  if topic is :wonder and line.starts_with("^ how") and typed.ends_with("?") { return none }
+  telling = words.parse(typed).words
+  has_news = telling.size > 1 or telling.any(word => word.article is not :the)
+  is_about_him = topic is :name | :egg | :whereabouts | :insult
+  if is_about_him or not has_news { topic } else { none }
 }
 
 fn of_command(name: Str) -> Intent {

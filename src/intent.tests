@@ -15,14 +15,28 @@ test "asking for news" {
 test "correcting him" {
   expect of(each("That's not what I said!", "you've got it wrong", "/correct soup")) == :correction
   expect of(each("No, she's in Leeds", "Actually it was a kitchen", "no")) == :doubt
-  expect of(each("No way!", "Oh no", "Nobody knows")) == :remark
+  expect of(each("No way!", "Oh no")) == :small_talk(:wonder)
+  expect of("Nobody knows") == :remark
 }
 
 test "comforting him, or asking what's wrong" {
   kind = each("There, there", "It wasn't your fault", "No, don't worry", "*hugs*", "/comfort shh")
   expect of(kind) == :comfort
   expect of(each("What's wrong?", "are you OK")) == :ask_trouble
-  expect of(each("It's all your fault", "It won't be okay", "I'll be fine")) == :remark
+  expect of("It's all your fault") == :small_talk(:insult)
+  expect of(each("It won't be okay", "I'll be fine")) == :remark
+}
+
+test "small talk, unless there's news in it" {
+  expect of("Hello there!") == :small_talk(:hello) and of("what's your name") == :small_talk(:name)
+  expect of("How's your egg?") == :small_talk(:egg) and of("how sad") == :small_talk(:wonder)
+  expect of(each("Hello, I miss my sister", "That's my bike")) == :remark
+  expect of(each("do you like pizza", "How far is the sea?")) == :question
+}
+
+test "a phrase in the middle of your own story isn't meant for him" {
+  told = each("My aunt, who says grace", "Mum hugs trees", "I'm sorry I never called my dad")
+  expect of(told) == :remark
 }
 
 test "an ordinary remark" {

@@ -12,6 +12,9 @@ pub data Voice {
   on_sorrow: List<Text>,
   on_joy: List<Text>,
   on_anything: List<Text>,
+  on_question: List<Text>,
+  egg: Text,             // if you ask after it
+  reputation: Text,      // what the others say of him
   drowsy: List<Text>,    // how he runs on in the middle
   confides: List<Text>,  // how he leads up to a rumour
   corrected: Text,
@@ -42,6 +45,8 @@ const osk = Voice {
     "Stand next to <it> whenever you get the chance. That's all the advice I have.",
   ],
   on_thing: [
+    "He'd have liked <it>. He'll like <it>, I mean.",
+    "Hold on to <it>. Things go out very quietly, with hardly a splash.",
     "I'll put <it> with the other things I'm saving up to tell somebody.",
     "I wonder if you could see <it> from the ice edge. You can see a long way from there.",
   ],
@@ -57,6 +62,12 @@ const osk = Voice {
     "Mm. Sorry, I thought I heard somebody coming up behind.",
     "Go on. I'm better at listening.",
   ],
+  on_question: [
+    "I couldn't say. My brother's the one who knows things.",
+    "Ask me in the spring. I'm putting everything off till the spring.",
+  ],
+  egg: "It's well. It'll have an uncle, you know. I've told it so.",
+  reputation: "Osk? We all go round the gap. Nobody decided to, we just do.",
   drowsy: [
     "When it's warm like this I dream we're under the ice, the two of us, with the bubbles going up like a ladder... mm.",
     "You'd know him if you saw him. He walks like me, only as if it were a good idea.",
@@ -84,6 +95,8 @@ const barnaby = Voice {
     "I would share a squid with <it>. Well. I'd describe one.",
   ],
   on_thing: [
+    "I've never had <it>. Would you say more of a fish, or more of a squid?",
+    "Now I shall dream about <it>, and wake up chewing Pell.",
     "Could a person eat <it>? I only ask. I ask about everything now.",
     "I'm picturing <it> with a little krill on top. Oh, that's lovely. That's torture.",
   ],
@@ -99,6 +112,12 @@ const barnaby = Voice {
     "Let me chew on that. It's nice to have something to chew.",
     "Sorry, was that you or my stomach?",
   ],
+  on_question: [
+    "I can't think on an empty stomach, so I haven't since April.",
+    "Is the answer squid? It's the only one I've got.",
+  ],
+  egg: "Warm and round and full of goodness. I mean that as a father.",
+  reputation: "Barnaby? Best heart in the huddle. He chews in his sleep, so keep your flipper tucked in.",
   drowsy: [
     "There was a silverfish in March that I let go. I was full, you see. Full! I think about him most days...",
     "First I'll have krill, and then squid, and then a short rest, and then... mm... krill...",
@@ -126,6 +145,8 @@ const pell = Voice {
     "One ought to count <it> every evening. People assume, and then they're one short.",
   ],
   on_thing: [
+    "How many of <it> would there be, in a normal year?",
+    "I shall put <it> between the snowflakes and the sighs. There's a space.",
     "That's the first mention of <it> all winter. I shall have to start a new column.",
     "I'd want to know the size of <it>, in eggs. I find most things come to about forty.",
   ],
@@ -141,6 +162,12 @@ const pell = Voice {
     "Noted. Oh, bother, now I've lost my place. One. Two.",
     "I make that roughly half true, which is above average.",
   ],
+  on_question: [
+    "I haven't enough figures to say. Could you ask it forty more times?",
+    "Between six and nine, I should think. What was the question?",
+  ],
+  egg: "One. There's one of it. I'd rather not go into the other figures.",
+  reputation: "Pell? He never used to count so much. It started about nine days ago.",
   drowsy: [
     "It's thirty-seven degrees in here, you know. The same as the inside of an egg. So in a sense we're all... mm... about to hatch...",
     "I tried counting snowflakes to get to sleep, but I kept thinking I'd had one before.",
@@ -168,6 +195,8 @@ const fitch = Voice {
     "I expect <it> will have heard of me. One gets used to it.",
   ],
   on_thing: [
+    "Leave <it> to me. Not now. When the weather's better.",
+    "I was offered <it> once, for gallantry. I turned it down.",
     "I once had to deal with something very like <it>. It was bigger, of course, and had teeth.",
     "Never turn your back on <it>. That's how I got... that's how a friend of mine got into trouble.",
   ],
@@ -183,6 +212,12 @@ const fitch = Voice {
     "Quite. Just what I said to the seal.",
     "What was that? Behind you? No. No, of course. Carry on.",
   ],
+  on_question: [
+    "That's classified. Which is to say, I wasn't listening.",
+    "A soldier doesn't ask why. He asks how far off it is, and whether it's seen him.",
+  ],
+  egg: "Fearless. Takes after its mother.",
+  reputation: "Fitch? The seal was six feet long when I first heard about it. He can't look at Osk, have you noticed?",
   drowsy: [
     "Twelve feet long, she was. Fourteen. And I looked her in the eye, and I said... mm... I had something very good ready...",
     "I don't sleep, of course. I merely keep watch with my eyes shut... and my head on your shoulder...",
@@ -207,6 +242,8 @@ const wick = Voice {
     "I hope I get to meet <it>. No I don't, I'd say something stupid. But I hope it generally.",
   ],
   on_thing: [
+    "Would you trust me with <it>? You can be honest. Please don't be.",
+    "I'm going to think about <it> instead of the egg for a bit. ...No, that's enough.",
     "Should I know about <it>? Nobody said. Is it something the egg will need?",
     "Oh no. I hadn't even started worrying about <it>.",
   ],
@@ -222,6 +259,12 @@ const wick = Voice {
     "Right. Yes. Should I be remembering this? I'll remember it.",
     "Sorry, I was checking the egg. It's still there. Sorry. Checking again.",
   ],
+  on_question: [
+    "Oh no, is this a test? I knew there'd be a test.",
+    "I don't know! I was going to ask you!",
+  ],
+  egg: "Why? What have you heard? It's always been that shape.",
+  reputation: "Wick? He's the best father here, and it would kill him if you said so.",
   drowsy: [
     "I was an egg myself, not four years ago. And somebody stood like this the whole time, and I never even said thank you...",
     "I mustn't drop off. I mean fall asleep. I mustn't say drop... mm...",
@@ -249,6 +292,8 @@ const mungo = Voice {
     "I dare say I'd dislike <it>. I dislike all my favourites.",
   ],
   on_thing: [
+    "She'd have had something to say about <it>. I only did the nodding.",
+    "Look after <it>. Doesn't matter if it's any use. It's the looking after that keeps you upright.",
     "We didn't have <it> in my day. We had ice, and we looked at it.",
     "I give <it> three winters. I've seen these things come and go.",
   ],
@@ -264,6 +309,12 @@ const mungo = Voice {
     "Hm.",
     "I've heard that before, from a better penguin. Still, it's nice to hear it again.",
   ],
+  on_question: [
+    "I knew that once. It didn't help.",
+    "Questions. At my age you've got it down to two or three, and that's not one of them.",
+  ],
+  egg: "Quiet. Steady. No trouble to anyone. Next question.",
+  reputation: "Mungo? We all think it's a very fine egg. That's what we've agreed that we think.",
   drowsy: [
     "Nineteen winters. Eleven chicks. They go off down the ice and never look round, and that's how you know you did it properly...",
     "Call this a blizzard? In the great frost, what you said froze solid, and we didn't hear any of it till spring.",
@@ -285,6 +336,8 @@ const ansel = Voice {
     "Oh, there's a ballad in <it>. Forty verses, and everyone weeping by the ninth.",
   ],
   on_thing: [
+    "I hear <it> as a slow movement, with everybody swaying.",
+    "If I'd had <it> when I was courting, I shouldn't have needed to bow so much.",
     "Nothing rhymes with <it>, in Penguin. I shall simply have to hold the note.",
     "How beautifully you say <it>. Like a gull falling downstairs, but with feeling.",
   ],
@@ -300,6 +353,12 @@ const ansel = Voice {
     "La la la, la la... no. Forgive me, do go on.",
     "It's not what you say, it's the little wobble at the end.",
   ],
+  on_question: [
+    "Ah, who can say? Not me, I only do the tunes.",
+    "The answer is love. It generally is, and when it isn't, it still sounds well.",
+  ],
+  egg: "It hums. Or I hum, and it's too polite to say.",
+  reputation: "Ansel? Five notes, all winter. We'd give anything to hear the sixth.",
   drowsy: [
     "Six thousand of us on the ice, all shouting, and I heard her as if the rest were snow... we bowed for two days...",
     "The wind is a B flat, you know. It has been since Sunday. You'd think it would want to go somewhere...",
@@ -327,6 +386,8 @@ const quill = Voice {
     "I believe <it> may be one of the Tall Ones. Think. Were there ever boots?",
   ],
   on_thing: [
+    "The Tall Ones had something like <it>, in the orange hut. They seemed to worship it.",
+    "But what does one suppose is on the other side of <it>? Nobody ever asks.",
     "I have a theory about <it>. I've only had it a moment, but it explains a great deal.",
     "Ah, <it>. Yes. That will be connected with the moon.",
   ],
@@ -342,6 +403,12 @@ const quill = Voice {
     "That is exactly what they would want us to think.",
     "Interesting. I'll put it to the stars, when they're back.",
   ],
+  on_question: [
+    "What a good question. Let's not spoil it.",
+    "I have three answers to that, and they can't all be the moon.",
+  ],
+  egg: "I believe there's somebody in it. Think of that. No door.",
+  reputation: "Quill? Something picked him up once, and in a way it never put him down.",
   drowsy: [
     "Suppose the sky is only the underside of more ice... and the stars are breathing holes... then who is it that comes up for air...",
     "These are wings, you know. I've looked into it. Somebody has been very quiet about that.",

@@ -1,0 +1,48 @@
+// Pleasantries and questions, which he answers and doesn't pass on.
+part of game
+
+fn Game.make_small_talk(edit self, topic: SmallTalk) {
+  if @warmth() is :wind {
+    if topic is :name { return @speak("{@penguin().title}. Talk. Later.") }
+    return @gasp_back([])
+  }
+
+  voice = @voice()
+  @speak(match topic {
+    :hello => @pick(["Hello, neighbour. Mind your feet.", "Good evening. It has been for weeks."])
+    :goodbye => @pick(["You won't get far. It's a circle.", "Not yet. I'll tell you when we move."])
+    :thanks => @pick(["It's only standing.", "You'd do the same. You will, in a minute."])
+    :insult =>
+      @pick(["That's the cold talking.", "Very likely. You still have to stand next to me."])
+    :name => "{@penguin().title}. I shan't ask yours, I'd only lose it in the wind."
+    :egg => voice.egg
+    :whereabouts =>
+      "On the sea ice, seventy miles from anything to eat, until the mothers come back."
+    :wonder if @meeting.is_on_rumour => @pick(wonderings)
+    :wonder => @pick(voice.on_anything)
+  })
+
+  @run_on()
+}
+
+const wonderings: List<Text> = [
+  "I know. I only had a word or two of it at first, but the rest stands to reason.",
+  "It reminded me of something, when I heard it. It reminds me more every time.",
+  "That's how I had it, anyway. You'd say, if you knew different?",
+  "It makes you think. It's been round a few of us, mind.",
+]
+
+// Answers a question, if it's about another father or touches on his own worry.
+fn Game.answer(edit self, question: Wording) -> Bool {
+  if @warmth() is :wind { return false }
+  penguin = @penguin()
+  names = Set.of(question.words.map(word => word.spelling.lower_ascii()))
+  if Penguin.all.first_where(other => other != penguin and names.has(other.name)) is some(other) {
+    @speak(voices.of(other).reputation)
+    return true
+  }
+
+  is_sore_point = not @has_confessed() and question.words.any(word => penguin.holds_dear(word))
+  if is_sore_point { @share_worry() }
+  is_sore_point
+}
