@@ -60,7 +60,7 @@ const heavy_feelings = """
   worry/worries/worried=worried anxious nervous sad unhappy miserable lonely alone homesick tired
   exhausted stressed sick/ill=ill hurt/hurts/pain=hurt cold freezing hungry starving angry furious
   hate/hates/hated=hated sorry/regret=sorry ashamed jealous bored grieving depressed
-  argue/argued/fight/fought=quarrelling fail/failed=failing divorced fired
+  argue/argued/fight/fought=quarrelling fail/failed=failing divorced fired terrible awful horrible upset
   """
 const glad_feelings = """
   love/loves/loved/adore=in_love like/likes/liked/enjoy/enjoyed=well_liked happy glad proud excited
@@ -82,8 +82,27 @@ const states = """
   remember/remembers/remembered=remembered burn/burns/burnt=burning smell/smells=smelling
   old young new big small little tiny huge tall long loud quiet slow fast late early hot wet dry
   dark bright red blue green yellow black white rich poor busy strange funny silly clever stupid
-  bad terrible awful empty heavy soft sweet alive real
+  bad empty heavy soft sweet alive real hard easy difficult weird odd pretty ugly crazy mad calm
+  lazy messy noisy dirty cheap expensive strong weak deep high low short full free far fresh wild
+  gentle grumpy nasty perfect important different interesting boring annoying pregnant cute fun
+  purple pink brown grey gray golden fat thin ready
   """
+
+// These take "-ing" in the usual way.
+const plain_verbs = """
+  listen hang hold stay stop start begin finish help open close shut turn push pull carry bring send
+  meet visit travel climb jump throw kick bite bark scream shout whisper speak explain study clean
+  wash fix mend paint draw knit sew pay spend owe save wear watch wonder decide change follow arrive
+  return breathe shiver snore sneeze cough complain pretend lie kiss hug touch feed choose
+  understand agree share borrow lend count drop hatch melt freeze blow shine sink float wander
+  """
+
+// These are names, but not of people.
+const calendar = """
+  Monday Tuesday Wednesday Thursday Friday Saturday Sunday January February March April June July
+  August September October November December Christmas Easter
+  """
+const languages = "English French Spanish German Italian Chinese Japanese Russian Arabic Welsh"
 
 // Words that carry nothing through the wind.
 const small_words = """
@@ -108,9 +127,12 @@ const small_words = """
   seem seems want wants wanted wanna wish use used try tried trying happen happened guess suppose
   believe sounds good fine nice great best better favourite favorite right wrong true sure else
   whole anyway anymore instead together named correction misheard mistaken mixed nonsense nah
+  wow ooh aw aww ugh oops ouch brr brrr huh eh er erm mm mmm gosh goodness phew yay omg goodnight
+  cheers cool dear several whether unless during toward towards inside outside above below upon
   """
 
 const small = Set.of(small_words.words().map(word => "{word}"))
+const verbs = Set.of(plain_verbs.words().map(word => "{word}"))
 const entries = all_entries()
 
 fn all_entries() -> Map<Text, Entry> {
@@ -126,6 +148,14 @@ fn all_entries() -> Map<Text, Entry> {
   add(edit known, heavy_feelings, :feeling, mood: :heavy)
   add(edit known, glad_feelings, :feeling, mood: :glad)
   add(edit known, states, :state)
+  for name in calendar.words() {
+    known[name.lower_ascii()] = Entry { kind: :time, form: name }
+  }
+
+  for name in languages.words() {
+    known[name.lower_ascii()] = Entry { kind: :thing, form: name }
+  }
+
   known
 }
 
@@ -145,6 +175,8 @@ fn add(
 }
 
 pub fn is_small(word: Str) -> Bool { small.has(word) }
+
+pub fn is_verb(word: Str) -> Bool { verbs.has(word) or verbs.has(word.trim_suffix("s")) }
 
 // Takes a word in lower case. The plural of a noun finds the noun.
 pub fn look_up(word: Str) -> Entry? {

@@ -131,7 +131,11 @@ fn understand(this: Token, cue: Cue, next: read Token?) -> Word {
   }
 
   meaning = known else guess(this.lower, cue, next)
-  is_plural = meaning.kind.is_noun() and looks_plural(this.lower)
+  is_plural = meaning.kind.is_noun() and looks_plural(this.lower) and this.lower != "christmas"
+  if is_capitalised(meaning.form) {
+    return Word { spelling: capitalised(this.lower), meaning, article: :bare, is_plural }
+  }
+
   article: Article = if this.lower is "home" | "work" {
     :bare
   } else if cue is :my_noun or (meaning.kind is :person and cue is not :noun) {
@@ -144,6 +148,7 @@ fn understand(this: Token, cue: Cue, next: read Token?) -> Word {
 }
 
 fn is_name(this: Token, cue: Cue, next: read Token?) -> Bool {
+  if lexicon.is_verb(this.lower) { return false }
   if not is_capitalised(this.typed) or cue is :my_noun | :noun | :quality { return false }
   if cue is not :opening or this.ending == "s" { return true }
   following = next else return false
@@ -167,12 +172,16 @@ fn guess(word: Str, cue: Cue, next: read Token?) -> Entry {
     return Entry { kind: :state, form: if is_active { with_ing(word) } else { word } }
   }
 
-  if cue is :verb { return Entry { kind: :state, form: with_ing(word) } }
+  if cue is :verb or (lexicon.is_verb(word) and not is_after_article) {
+    return Entry { kind: :state, form: with_ing(word) }
+  }
+
   Entry { kind: :thing, form: word }
 }
 
 fn with_ing(verb: Str) -> Text {
   if verb.ends_with("ing") and verb.size > 5 { return verb }
+  if verb.size == 3 and verb.ends_with("ie") { return "{verb[..1]}ying" }
   if verb.ends_with("ee") or verb.ends_with("eed") or verb.ends_with("ss") { return "{verb}ing" }
   for (ending, start) in [
     ("ied", "y"),

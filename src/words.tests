@@ -10,13 +10,21 @@ test "the small words fall away" {
 }
 
 test "an unknown word is guessed from its ending and its company" {
-  expect forms("I knit on Sundays") == "knitting|Sundays"
+  expect forms("I knit on Sundays") == "knitting|Sunday"
   expect forms("we juggled and I repaired the fence") == "juggling|repaired|fence"
   expect forms("I'm grumpy about my mortgage") == "grumpy|mortgage"
   expect last_word("I'm grumpy").meaning.kind == :state
   expect last_word("about my mortgage").meaning.kind == :thing
   expect last_word("I grew up in Zürich").meaning == Entry { kind: :place, form: "Zürich" }
   expect last_word("Anna is here").meaning.kind == :person
+}
+
+test "common verbs aren't taken for things, nor days for people" {
+  expect forms("My students never listen") == "student|listening"
+  expect forms("Hang on, wow, brr") == "hanging"
+  expect forms("he lies") == "lying" and last_word("my paint").is_noun()
+  day = last_word("I hate mondays")
+  expect day.spelling == "Mondays" and day.meaning.kind == :time and day.pronoun() == :they
 }
 
 test "a noun keeps its owner and its number" {
