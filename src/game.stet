@@ -13,7 +13,7 @@ import ./wind
 import ./words { Word, Wording }
 import ./worries { Worry }
 
-part chat, clearing, comfort, corrections, rumours, small_talk
+part bearings, chat, clearing, comfort, corrections, rumours, small_talk
 
 pub const remarks_per_turn = 3
 
@@ -53,7 +53,7 @@ pub type Game {
 const help = [
   "Type anything to say it to the father beside you. An empty line keeps you quiet.",
   "You can ask him what he's heard, what's wrong, or who told him. You can correct him, or comfort him. If he doesn't follow, begin the line with /who, /correct or /comfort.",
-  "/shuffle moves on, /quit sleeps out the storm, and /help says this again.",
+  "/look shows who is where, /shuffle moves on, /quit sleeps out the storm, and /help says this again.",
 ]
 
 pub fn Game.new(seed: Int) -> Game {
@@ -80,6 +80,7 @@ pub fn Game.respond(edit self, typed: Str) {
   said = words.parse(intent.spoken(typed))
   match intent.of(typed) {
     :help => return @show_help()
+    :look => return @look_round()
     :unknown_command => return @lines.push(:aside("That isn't a command. /help lists them."))
     :quit => return @finish()
     _ if @stage is :last_words => return @close(said.text)
@@ -117,6 +118,7 @@ fn Game.arrive(edit self) {
   neighbour = huddle.neighbour(you, @storm.turn) else {
     @lines.push(:heading("{scenery.name(@warmth())}, alone"))
     @narrate(scenery.at(@storm.turn))
+    @stand_alone()
     return @shuffle()
   }
 

@@ -189,3 +189,17 @@ test "small talk is answered, and isn't passed on" {
   expect speeches(game.reply("what do you think of {other.name}")) == [voices.of(other).reputation]
   expect game.storm.mind(5).memories.is_empty()
 }
+
+test "looking round names only those you've met, and takes no time" {
+  var game = Game(1)
+  seen = text_of(game.reply("/look"))
+  expect seen.contains("you beside {game.name(5)}") and seen.count("a stranger") == 7
+  expect game.meeting.remarks == 0
+}
+
+test "alone at the front, you keep the three words you've used most" {
+  var game = Game(1)
+  for typed in ["Soup, rain and bread", "I miss my dog", "I miss soup"] { game.respond(typed) }
+  game.skip_to(4)
+  expect text_of(game.reply("/shuffle")).contains("all you can find: Soup. Miss. Dog.\n")
+}

@@ -5,6 +5,7 @@ import ./words
 // A doubt is a line such as "No, she's fine", which only corrects him if he has just told a rumour.
 pub type Intent =
   | help
+  | look
   | quit
   | shuffle
   | unknown_command
@@ -123,6 +124,7 @@ fn small_talk_in(typed: Str, line: Str) -> SmallTalk? {
 fn of_command(name: Str) -> Intent {
   match name.lower_ascii() {
     "help" => :help
+    "look" => :look
     "quit" => :quit
     "shuffle" => :shuffle
     "comfort" => :comfort
