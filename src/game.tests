@@ -1,3 +1,5 @@
+import ./screen
+
 // Says a line, and returns what follows.
 fn Game.reply(edit self, typed: Str) -> List<Line> {
   _ = @take_lines()
@@ -202,4 +204,57 @@ test "alone at the front, you keep the three words you've used most" {
   for typed in ["Soup, rain and bread", "I miss my dog", "I miss soup"] { game.respond(typed) }
   game.skip_to(4)
   expect text_of(game.reply("/shuffle")).contains("all you can find: Soup. Miss. Dog.\n")
+}
+
+table Move  | typed: Str {
+  sister    | "I miss my sister's kitchen"
+  dog       | "My old dog isn't afraid of Anna or the sea"
+  quiet     | ""
+  no        | "No"
+  correct   | "That's wrong, my sister is in Leeds"
+  who       | "Who told you?"
+  who_about | "/who sister"
+  news      | "Any news?"
+  comfort   | "There, there"
+  trouble   | "What's wrong?"
+  question  | "Do you have a brother?"
+  name      | "What's your name?"
+  wonder    | "wow"
+  look      | "/look"
+  shuffle   | "/shuffle"
+}
+
+type Step = move(Move) | anything(Text)
+
+// Plays the steps over and over, to the end of the storm.
+test "whatever you type, the rules hold in what you're shown" (seed: Int, steps: List<Step>) {
+  set_time_limit(120s)
+  var game = Game(seed), at = 0, is_windy = false, shown = ""
+  script = steps + [Step.move(:sister)]
+  while not game.is_over() {
+    typed = match script[at % script.size] {
+      :move(move) => move.typed
+      :anything(text) => screen.clean(text.bytes)
+    }
+
+    at += 1
+    game.respond(typed)
+    for line in game.take_lines() {
+      if line is :heading(title) { is_windy = title.contains("windward") }
+      if line is :speech(_, text) {
+        expect not is_windy or text.words().count() <= 3
+        shown.add(text)
+      }
+    }
+  }
+
+  for rumour in game.heard {
+    expect shown.contains(rumour.wording.text)
+    trail = game.storm.ledger.trail(rumour.heard_in)
+    said = trail[trail.size - 1].wording
+    expect trail[0].hearer == you and trail[0].wording == rumour.wording and trail.size >= 2
+    for word in rumour.wording.words {
+      expect word.is_borrowed or said.words.any(each => each.meaning == word.meaning)
+    }
+  }
 }

@@ -1,6 +1,29 @@
 #!/bin/sh
-# Runs the built program, $PROGRAM, in an empty folder.
+# Plays the built program, $PROGRAM, in an empty folder.
 set -e
 
+expect_text() {
+  grep -qF -- "$1" out || { echo "expected '$1' in:"; cut -c 1-200 out; exit 1; }
+}
+
+# A whole storm, in which one remark comes back changed and one kindness is remembered.
+{
+  echo "I miss my sister's kitchen"
+  echo "There, there."
+  seq 46 | sed 's/.*//'
+  echo "Hello, egg"
+} | "$PROGRAM" --seed 1 > out
+expect_text "Somebody's sister"
+expect_text '"There, there."'
+expect_text "It keeps every word."
+
+# The input may end at once, or hold bytes that aren't text.
 "$PROGRAM" < /dev/null > out
-grep -q middle out
+expect_text "The storm clears"
+printf 'my \377\033[2J\000dog' | "$PROGRAM" > out
+if grep -q "$(printf '\033')" out; then echo "an escape got through"; exit 1; fi
+
+# Every remark of the storm is a line of 20,000 different words.
+seq 20000 | sed 's/^/fish/' | tr '\n' ' ' > line
+for _ in $(seq 49); do cat line; echo; done | "$PROGRAM" --seed 1 > out
+expect_text "It keeps every word."
