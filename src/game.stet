@@ -78,7 +78,11 @@ pub fn Game.respond(edit self, typed: Str) {
   require not @is_over()
 
   said = words.parse(intent.spoken(typed))
-  match intent.of(typed) {
+  meant = intent.of(typed)
+
+  // If he asked for your version and you turn to something else, he lets it go.
+  if meant is :ask_news | :ask_source | :ask_trouble | :comfort { @meeting.disputed = none }
+  match meant {
     :help => return @show_help()
     :look => return @look_round()
     :unknown_command => return @lines.push(:aside("That isn't a command. /help lists them."))

@@ -117,6 +117,13 @@ test "after a bare no he waits for your version, even on the last remark" {
   expect game.storm.turn == turn + 1 and (kept else "") == version
 }
 
+test "comfort isn't taken for the version that he asked for" {
+  var game = game_with_rumour(1)
+  for typed in ["No", "Don't worry"] { game.respond(typed) }
+  mind = game.storm.mind(game.meeting.neighbour)
+  expect mind.kindness == "Don't worry" and not mind.memories.any(memory => memory.is_correction())
+}
+
 test "with no rumour to correct, a no is just a remark" {
   var game = Game(1)
   game.respond("No, I have a brother")
