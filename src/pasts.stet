@@ -58,7 +58,7 @@ const barnaby = Past {
   scenes: [
     "<who> <is> <state> in the middle of a mile of [krill]",
     "<who> <has> been <state> ever since a bad [squid]",
-    "<who> <is> too <state> even to look at a [herring]",
+    "<who> <is> <state> and won't so much as look at a [herring]",
   ],
   fates: [
     "<who> turned out to be mostly [fish]",
@@ -166,7 +166,7 @@ const mungo = Past {
   scenes: [
     "<who> <has> been <state> since the great [frost]",
     "<who> <was> <state> long before you were laid",
-    "<who> got so <state> that <she> turned to [stone]",
+    "<who> stayed <state> so long that <she> turned to [stone]",
   ],
   fates: [
     "<who> <was> a [stone] all along",

@@ -54,7 +54,11 @@ fn Game.confide(edit self, memory: Memory) {
       "{news}Somebody has been saying, \"{phrase.with_stop(text)}\" I have that word for word, so far."
     )
   } else if @is_thawing() and @meeting.rumours_told == 1 {
-    scraps = memory.wording.words.first_items(2).map(word => word.spelling).join("... ")
+    // The words that he kept come first, and any after the first may be ones that he has just
+    // added.
+    first = memory.wording.words.first_items(2)
+    kept = if first.any(word => word.is_borrowed) { first[..1] } else { first }
+    scraps = kept.map(word => word.spelling).join("... ")
     @narrate("He has just come in from the wind, and the ice is running off his face.")
     @speak("I had something to tell you. {words.capitalised(scraps)}... wait, it's coming back.")
     @speak(text)

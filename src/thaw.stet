@@ -60,7 +60,9 @@ fn borrowed_words(memory: Str) -> List<Word> {
   var found = List<Word>()
   for piece in memory.split('[') {
     (marked, some(_)) = piece.cut(']') else continue
-    for word in words.parse(marked).words { found.push(Word { ..word, is_borrowed: true }) }
+    for word in words.parse(marked).words {
+      found.push(Word { ..word, article: :the, is_borrowed: true })
+    }
   }
 
   found
