@@ -90,13 +90,9 @@ spec fn turns_spent(father: Father, weather: Warmth, until: Int) -> Int {
 pub proof fn turns_are_fair(father: Father) {
   claim turns_spent(father, :middle, turns) == 8 by {
     unfold turns_spent(father, :middle, turns) 19
-    cases father
   }
 
-  claim turns_spent(father, :wind, turns) == 6 by {
-    unfold turns_spent(father, :wind, turns) 19
-    cases father
-  }
+  claim turns_spent(father, :wind, turns) == 6 by { unfold turns_spent(father, :wind, turns) 19 }
 }
 
 test "you meet each father once in a lap, and at least once out of the wind" {

@@ -64,10 +64,7 @@ pub fn Ledger.trail(self, entry: Size) -> List<Telling> {
   var steps: List<Telling> = [@tellings[entry]], at = entry
   while @tellings[at].source is some(source) {
     decreases at
-    invariant at < @tellings.size and steps.size > 0
     invariant steps[0] == @tellings[entry] and steps[steps.size - 1] == @tellings[at]
-    invariant every step in steps { @tellings.has(step) }
-    invariant every each in 1..steps.size { leads_to(steps[each], steps[each - 1]) }
 
     steps.push(@tellings[source])
     at = source

@@ -19,7 +19,6 @@ pub fn wear(penguin: Penguin, heard: [Word]) -> List<Word> {
   var held = List<Word>()
   for at, word in heard {
     invariant held.size == min(at, room)
-    invariant every kept in held { heard.has(kept) }
     invariant at > room or held == heard[..at]
     invariant every kept in held {
       every other in heard[..at] {
@@ -40,7 +39,6 @@ fn let_go(penguin: Penguin, edit held: List<Word>) {
 
   var least = 0
   for at, word in held {
-    invariant 0 <= least < held.size
     invariant every other in held[..at] { penguin.care_for(held[least]) <= penguin.care_for(other) }
 
     if penguin.care_for(word) <= penguin.care_for(held[least]) { least = at }
