@@ -55,7 +55,8 @@ const comforting = """
   you are a good, youll be a, you will be a, youre brave, you are brave, youre safe, you are safe,
   proud of you, believe in you, i love you, i like you, care about you, i understand, forgive you,
   forgive yourself, must be hard, must be so, must be awful, must hurt, sounds hard, you belong,
-  you matter, ill stay, i will stay, ill help, ill stand, well get through, youll make it,
+  you matter, ill stay, ill be here, never be alone,
+  i will stay, ill help, ill stand, well get through, youll make it,
   you can do it, youll find, youll know, youll remember, shell come, hell come, will come back,
   shell know, shell find, will hatch, anyone would, happens to everyone, no shame,
   ^ comfort, im sure he, im sure she, im sure it, im sure you, im sure they, im sure your,
@@ -64,8 +65,8 @@ const comforting = """
   """
 const not_comforting = """
   its your fault, it is your fault, was your fault, all your fault, wont be ok, wont be okay,
-  wont be fine, wont be alright, not be ok, not be fine, never be, ill be, i will be, comfort food,
-  sorry i
+  wont be fine, wont be alright, not be ok, not be fine, never be ok, never be okay,
+  ill be ok, ill be okay, ill be fine, ill be alright, i will be fine, comfort food, sorry i
   """
 const correcting = """
   thats wrong, that is wrong, youre wrong, you are wrong, got it wrong, got that wrong, ^ wrong $,

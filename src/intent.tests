@@ -22,6 +22,7 @@ test "correcting him" {
 test "comforting him, or asking what's wrong" {
   kind = each("There, there", "It wasn't your fault", "No, don't worry", "*hugs*", "/comfort shh")
   expect of(kind) == :comfort
+  expect of(each("Don't worry, I'll be back", "You'll never be alone")) == :comfort
   expect of(each("What's wrong?", "are you OK")) == :ask_trouble
   expect of("It's all your fault") == :small_talk(:insult)
   expect of(each("It won't be okay", "I'll be fine")) == :remark
