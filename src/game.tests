@@ -265,3 +265,37 @@ test "whatever you type, the rules hold in what you're shown" (seed: Int, steps:
     }
   }
 }
+
+// All that follows these lines in the storm where you begin beside Wick, when the input ends there.
+fn storm_after(lines: [Text]) -> Text {
+  var game = Game(69)
+  _ = game.take_lines()
+  for typed in lines { game.respond(typed) }
+  game.finish()
+  screen.render(game.take_lines(), none)
+}
+
+fn shuffles(count: Size) -> List<Text> { List.filled(count, "/shuffle") }
+
+test "greeting him by name is only a greeting" {
+  shown = storm_after([each("Hi Wick!", "Nice to meet you, Wick", "wick, hello", "Wick?")])
+  expect shown.starts_with("    Wick: Hello, neighbour. Mind your feet.\n")
+  expect shown == storm_after(["Hi!"]) and not shown.contains("How your words got there")
+}
+
+test "he doesn't keep his own name, but you're quoted with it" {
+  shown = storm_after(["Wick, I miss my sister's kitchen"] + shuffles(7) + ["/who"])
+  expect shown.contains("What he said was, \"Miss. Sister.\"")
+  expect shown.contains("What you said to Wick was: \"Wick, I miss my sister's kitchen\"")
+}
+
+test "a no with his name is a bare no" {
+  shown = storm_after(["I miss my sister's kitchen"] + shuffles(7) + ["No, Osk."])
+  expect shown.contains("Osk: No? How does it really go, then?")
+}
+
+test "his name after a command is no words, but in a comfort it's quoted" {
+  expect storm_after(["/comfort Wick"] + shuffles(8)).contains("You said, \"There, there.\"")
+  shown = storm_after(["Don't worry, Wick"] + shuffles(8))
+  expect shown.contains("You said, \"Don't worry, Wick.\"")
+}
