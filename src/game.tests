@@ -229,6 +229,14 @@ table Move  | typed: Str {
   wonder    | "wow"
   look      | "/look"
   shuffle   | "/shuffle"
+  hello     | "Nice to meet you"
+  pizza     | "Pizza?"
+  shout     | "I LIVE IN LEEDS"
+  clauses   | "I don't know, my sister knits. Anna is not happy"
+  sympathy  | "I'm sorry, my dog died too"
+  lean      | "/comfort"
+  soothe    | "/comfort shh now"
+  dispute   | "/correct"
 }
 
 type Step = move(Move) | anything(Text)
@@ -298,4 +306,72 @@ test "his name after a command is no words, but in a comfort it's quoted" {
   expect storm_after(["/comfort Wick"] + shuffles(8)).contains("You said, \"There, there.\"")
   shown = storm_after(["Don't worry, Wick"] + shuffles(8))
   expect shown.contains("You said, \"Don't worry, Wick.\"")
+}
+
+type Spelling = title | lower | upper | with_s | with_curly_s
+type Position = first | asked_first | after_word(u8) | after_comma | last | said_last
+
+// A move, and how to call the father beside you by his name in it.
+data Call { move: Move, spelling: Spelling, position: Position }
+
+fn spelled(penguin: Penguin, spelling: Spelling) -> Text {
+  match spelling {
+    :title => penguin.title
+    :lower => penguin.name
+    :upper => penguin.title.upper_ascii()
+    :with_s => "{penguin.title}'s"
+    :with_curly_s => "{penguin.title.upper_ascii()}’S"
+  }
+}
+
+fn with_name(line: Str, name: Str, position: Position) -> Text {
+  match position {
+    :first => "{name}, {line}"
+    :asked_first => "{name}? {line}"
+    :after_word(count) => {
+      var pieces = line.split(' ').map(piece => "{piece}")
+      pieces.insert(1 + Int(count) % pieces.size, name)
+      pieces.join(" ")
+    }
+    :after_comma => line.replace(", ", ", {name}, ")
+    :last => if line.strip_suffix("?") is some(stem) { "{stem}, {name}?" } else { "{line}, {name}" }
+    :said_last => if line.starts_with("/") { "{line} {name}!" } else { "{line} ({name})" }
+  }
+}
+
+// The words that are shown, apart from the fathers' names, which may be in a quotation.
+fn nameless(lines: [Line]) -> List<Text> {
+  words.split(text_of(lines)).filter(word => {
+    Penguin.from_name(word.lower_ascii().trim_suffix("'s")) is none
+  })
+}
+
+// Plays two storms side by side, and only uses the fathers' names in one.
+test "calling him by name changes nothing but how you're quoted" (seed: Int, calls: List<Call>) {
+  set_time_limit(120s)
+  var plain = Game(seed), named = Game(seed), typed_lines: List<Text> = ["There, there."], at = 0
+  script = calls + [Call { move: :sister, spelling: :title, position: :first }]
+  while plain.stage is :storm {
+    call = script[at % script.size]
+    at += 1
+    name = spelled(named.penguin(), call.spelling)
+    line = if call.move is :quiet { "Hello" } else { call.move.typed }
+    typed = if call.move is :quiet { name } else { with_name(line, name, call.position) }
+    expect nameless(named.reply(typed)) == nameless(plain.reply(line))
+    typed_lines.push(
+      if typed.cut('/').1 is some(command) { command.cut(' ').1 else "" } else { typed }
+    )
+  }
+
+  expect named.storm.ledger.tellings.map(telling => telling.wording.words)
+    == plain.storm.ledger.tellings.map(telling => telling.wording.words)
+  for telling in named.storm.ledger.tellings {
+    if telling.teller == you and telling.source is none {
+      expect typed_lines.has(telling.wording.text)
+    }
+  }
+
+  for father in storm.penguins {
+    if named.storm.mind(father).kindness is some(kind_words) { expect typed_lines.has(kind_words) }
+  }
 }
