@@ -15,6 +15,8 @@
 5. The wind leaves a penguin only the words he cares about most, and he mends the rest from his own
    memories, around those words.
 6. When the storm clears, each father murmurs one thing to his egg, and it's a thing he remembers.
+7. Calling a father by his name never changes what he makes of the rest of my line.
+8. Whatever is quoted back as my words is what I typed.
 
 ## Other rules
 - You always begin and end in the middle. The seed decides which penguin stands where.
@@ -23,13 +25,17 @@
 - The wind drops a "not", so a thing that you denied may come back as true.
 - Small talk, and questions about his worry or another father, aren't passed on. Nor is comfort,
   unless it mentions something of your own, such as "my dog".
+- The punctuation that sets off his name goes with it. Of two commas round it one stays, unless they
+  interrupt a phrase, as in "I'm not, Wick, happy". A command may follow his name.
+- A name inside a longer word, such as "wicked", "quills" or "pell-mell", isn't a name.
 - Each penguin lets slip one thing of his own, which goes round like any rumour, even back to him.
 - A correction is a new thing said, so its trail begins with you. It replaces the old version in
   each penguin that it reaches, and is worn by the wind like anything else.
 - A bare "no" makes him ask for your version, and doesn't count towards the shuffle. If you have
   none, he stops telling that version.
 - A comforted penguin quotes the first kind thing you said. In the wind he shelters you instead.
-- At most three fathers murmur your kindness to their eggs, and the rest murmur rumours.
+- At most three fathers murmur your kindness to their eggs, and the rest murmur rumours. No two
+  murmur the same kindness, even if you put each one's name in it.
 - If you leave early, the remaining turns and their gossip still happen, and you see the ending.
 - Lines are wrapped only in a terminal. Elsewhere what you typed is printed too, after "> ".
 - Nothing is saved between storms.

@@ -28,6 +28,9 @@ tells it sooner to someone who has been kind.
 | move on | | `/shuffle` |
 | sleep until the storm clears | | `/quit`, or Ctrl-D |
 
+A father's own name only addresses him, so he takes the line as he would without it. Alone it counts
+as "Hello", and after a command as no words. You're still quoted as you typed it.
+
 The penguins go by phrases and a small English vocabulary, and guess at the rest. They will
 sometimes take you the wrong way, and the commands are there for when it matters.
 
@@ -49,7 +52,7 @@ sometimes take you the wrong way, and the commands are there for when it matters
   that he holds. That each of them then murmurs it is only tested.
 
 ## Where things are
-All in src/: `huddle` says who stands where, `words` and `lexicon` read a remark, `wind` wears it
+All in src/: `huddle` says who stands where, `words`, `names` and `lexicon` read a remark, `wind` wears it
 down and `thaw` mends it. `mind`, `ledger` and `storm` carry the rumours about. `game` and its parts
 are the conversation, and `intent` guesses what you mean. The penguins are written in `cast`,
 `voices`, `pasts` and `worries`, which give away their secrets.

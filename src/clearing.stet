@@ -46,12 +46,13 @@ fn Game.clear_up(edit self) {
 
 // Those who told you everything come first, and no two say the same thing.
 fn Game.those_who_murmur_kindness(self) -> List<Father> {
-  var chosen = List<Father>()
+  var chosen = List<Father>(), taken = Set<Text>()
   for father in storm.penguins.sorted_by(each => not @relieved.has(each)) {
-    kindness = @storm.mind(father).kindness
-    is_taken = chosen.any(other => @storm.mind(other).kindness == kindness)
-    if kindness is not none and not is_taken and chosen.size < most_kindnesses {
+    mind = @storm.mind(father)
+    kindness = words.without_name(mind.kindness else continue, mind.penguin)
+    if not taken.has(kindness) and chosen.size < most_kindnesses {
       chosen.push(father)
+      taken.add(kindness)
     }
   }
 

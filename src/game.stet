@@ -77,8 +77,12 @@ pub fn Game.take_lines(edit self) -> List<Line> { replace(edit @lines, []) }
 pub fn Game.respond(edit self, typed: Str) {
   require not @is_over()
 
-  said = words.parse(intent.spoken(typed))
-  meant = intent.of(typed)
+  // Your last words are for your egg, which has no name yet.
+  (meant, said) = if @stage is :last_words {
+    (intent.of(typed), words.parse(intent.spoken(typed)))
+  } else {
+    intent.said_to(@penguin(), typed)
+  }
 
   // If he asked for your version and you turn to something else, he lets it go.
   if meant is :ask_news | :ask_source | :ask_trouble | :comfort { @meeting.disputed = none }

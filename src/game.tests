@@ -375,3 +375,16 @@ test "calling him by name changes nothing but how you're quoted" (seed: Int, cal
     if named.storm.mind(father).kindness is some(kind_words) { expect typed_lines.has(kind_words) }
   }
 }
+
+test "his name alone is a hello, even when he's waiting for your version" {
+  lines = ["I miss my sister's kitchen"] + shuffles(7) + ["No"]
+  expect storm_after(lines + ["Osk!"]) == storm_after(lines + ["Hello"])
+}
+
+test "a name isn't a command, and your egg hears every name" {
+  expect storm_after(["/Wick"]).contains("That isn't a command")
+  var game = Game(69)
+  while game.stage is :storm { game.respond("/shuffle") }
+  name = game.penguin().title
+  expect text_of(game.reply("/comfort {name}")).starts_with("\"{name}.\"")
+}

@@ -1,6 +1,7 @@
 // What you mean by a line.
 import unicode
-import ./words
+import ./cast { Penguin }
+import ./words { Wording }
 
 // A doubt is a line such as "No, she's fine", which only corrects him if he has just told a rumour.
 pub type Intent =
@@ -95,6 +96,32 @@ table phrases_for(topic: SmallTalk) -> Str {
   :goodbye     => "^ bye, ^ goodbye, ^ goodnight, ^ good night, ^ see you"
   :thanks      => "^ thanks, ^ thank you"
   :wonder      => "^ wow, ^ oh no, ^ oh dear, ^ no way, ^ really $, ^ how, ^ thats, ^ what a, ^ haha, ^ lol"
+}
+
+// What a line means to the father that it's said to, and what he hears in it. His name only
+// addresses him, so it's in the wording's text, which gets quoted, and nowhere else.
+pub fn said_to(father: Penguin, typed: Str) -> (Intent, Wording) {
+  line = words.without_name(typed, father)
+  if line == typed { return (of(typed), words.parse(spoken(typed))) }
+  if typed.starts_with("/") { return command_to(father, typed) }
+  if line.starts_with("/") and typed.find('/') is some(at) {
+    return command_to(father, typed[at..])
+  }
+
+  (of(if line.is_empty() { "Hello" } else { line }), heard_as(typed, line))
+}
+
+fn command_to(father: Penguin, typed: Str) -> (Intent, Wording) {
+  rest = words.without_name(spoken(typed), father)
+  if rest.is_empty() {
+    return (of(typed.cut(' ').0.trim_suffix(",")), words.parse(""))
+  }
+
+  (of(typed), heard_as(spoken(typed), rest))
+}
+
+fn heard_as(text: Str, unaddressed: Str) -> Wording {
+  Wording { text, words: words.parse(unaddressed).words, unaddressed }
 }
 
 pub fn of(typed: Str) -> Intent {

@@ -13,7 +13,7 @@ fn Game.best_rumour(self, about: [Word]) -> Memory? {
   untold = @storm.mind(@meeting.neighbour).memories.filter(memory => {
     is_just_yours = memory.mends == 0 and @telling(memory).teller == you
     is_recent = @last_heard(memory) is some(turn) and @storm.turn - turn < turns_till_fresh
-    is_repeat = @heard.any(told => told.wording.text == memory.wording.text)
+    is_repeat = @heard.any(told => told.wording.gist() == memory.wording.gist())
     not is_just_yours and not is_repeat and (not is_recent or mentions(memory.wording, about))
   })
 

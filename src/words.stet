@@ -1,6 +1,9 @@
 // Picks out the words of a remark that a penguin might hold on to.
 import unicode
+import ./cast { Penguin }
 import ./lexicon { Entry, Kind, Mood, Pronoun }
+
+part names
 
 // Whether a noun is "somebody's sister", "the sea" or just "Anna".
 pub type Article = owned | the | bare
@@ -15,7 +18,16 @@ pub data Word {
 }
 
 // Something that can be said, with its telling words in the order that they come.
-pub data Wording { text: Text, words: List<Word> }
+pub data Wording {
+  text: Text,
+  words: List<Word>,
+  unaddressed: Text? = none,  // the text without the name of the father that it was said to
+}
+
+// What was said, whoever it was said to.
+pub fn Wording.gist(self) -> Str {
+  if @unaddressed is some(text) { text } else { @text }
+}
 
 pub fn Word.is_noun(self) -> Bool { @meaning.kind.is_noun() }
 
@@ -60,12 +72,16 @@ fn is_in_word(c: Char) -> Bool {
   c is '\'' | '-' or not (c.is_space() or unicode.is_punctuation_or_symbol(c))
 }
 
+fn ends_clause(c: Char) -> Bool { c is '.' | '!' | '?' | ';' | ':' | ',' }
+
+fn trimmed(word: Str) -> Str { unicode.trim_where(word, c => c is '\'' | '-') }
+
 // Splits a text into words, without the punctuation around them.
 pub fn split(text: Str) -> List<Text> {
   plain = text.replace("’", "'")
   var found = List<Text>()
   for piece in unicode.split_where(plain, c => not is_in_word(c)) {
-    word = unicode.trim_where(piece, c => c is '\'' | '-')
+    word = trimmed(piece)
     if not word.is_empty() { found.push(word) }
   }
 
@@ -76,7 +92,7 @@ pub fn parse(text: Str) -> Wording {
   // Capitals only mark a name if the whole line isn't in them.
   source = if text == unicode.upper(text) { unicode.lower(text) } else { copy text }
   var words = List<Word>(), seen = Set<Text>()
-  for clause in unicode.split_where(source, c => c is '.' | '!' | '?' | ';' | ':' | ',') {
+  for clause in unicode.split_where(source, c => ends_clause(c)) {
     for word in take parse_clause(split(clause).map(typed => token(typed))) {
       if seen.has(word.meaning.form) { continue }
       seen.add(word.meaning.form)

@@ -46,3 +46,28 @@ test "every word that's picked out was in the text" (text: Text) {
     expect not word.spelling.is_empty() and whole.contains(unicode.fold_full(word.spelling))
   }
 }
+
+fn to_wick(line: Str) -> Text { without_name(line, :wick) }
+
+test to_wick {
+  "Wick - hello"                           => "hello"
+  "*Wick?!* wick"                          => ""
+  "Wick, *hugs*"                           => "*hugs*"
+  "*hugs* @Wick"                           => "*hugs*"
+  "Wick--is it far--WICK?"                 => "is it far?"
+  "Wick/Osk"                               => "Osk"
+  "Wick'll be fine"                        => "be fine"
+  "Pizza? Wick."                           => "Pizza?"
+  "Pizza, Wick ?"                          => "Pizza ?"
+  "I miss Anna, Wick. Dogs are nice"       => "I miss Anna. Dogs are nice"
+  "I don't know, Wick, Wick, my dog died"  => "I don't know, my dog died"
+  "No it's not, Wick, my sister is here"   => "No it's not, my sister is here"
+  "I'm not, Wick, happy"                   => "I'm not happy"
+  "I miss my, Wick, kitchen"               => "I miss my kitchen"
+  "wicked candle-wick wicks, Gatwick, Osk" => "wicked candle-wick wicks, Gatwick, Osk"
+}
+
+test "his name is never among the words left, whatever is round it" (pieces: List<Text>) {
+  line = pieces.join(each(" Wick ", ",wick's.", "--WICK--"))
+  expect parse(to_wick(line)).words.all(word => word.spelling.lower_ascii() != "wick")
+}
