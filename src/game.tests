@@ -388,3 +388,12 @@ test "a name isn't a command, and your egg hears every name" {
   name = game.penguin().title
   expect text_of(game.reply("/comfort {name}")).starts_with("\"{name}.\"")
 }
+
+test "another father is passed on by his name" {
+  remark = each("Pell counts too much", "I talked to pell")
+  shown = storm_after([remark])
+  expect shown.contains("You told Wick: \"{remark}\"")
+  own_sentences = shown.replace(remark, "")
+  expect not own_sentences.contains("pell") and not own_sentences.contains("Pelling")
+  expect not own_sentences.lower_ascii().contains("the pell")
+}
