@@ -397,3 +397,45 @@ test "another father is passed on by his name" {
   expect not own_sentences.contains("pell") and not own_sentences.contains("Pelling")
   expect not own_sentences.lower_ascii().contains("the pell")
 }
+
+// Remarks with a gap for somebody, in each kind of company that a word's meaning is guessed from.
+table Mention   | frame: Str {
+  alone         | "<who>"
+  subject       | "<who> counts too much"
+  after_to      | "I talked to <who>"
+  after_pronoun | "we <who> and the fish"
+  after_article | "I saw the <who> dancing"
+  after_my      | "my old <who> snores"
+  after_so      | "that was so <who>"
+  after_at      | "I laughed at <who> in Leeds"
+  with_another  | "my sister loves <who>"
+  before_dash   | "<who>-- what a singer"
+}
+
+// An uncle is a "he" whom nobody holds dear, so a father's name should go round just as he does.
+test "another father is spoken of as a man is, but by name" (
+  seed: Int,
+  father: Penguin,
+  mention: Mention,
+  spelling: Spelling,
+) {
+  set_time_limit(120s)
+  var named = Game(seed), model = Game(seed)
+  if named.penguin() == father {
+    named.respond("/shuffle")
+    model.respond("/shuffle")
+  }
+
+  typed = phrase.fill(mention.frame, [("who", spelled(father, spelling))])
+  has_s = spelling is :with_s | :with_curly_s
+  of_uncle = phrase.fill(mention.frame, [("who", if has_s { "uncle's" } else { "uncle" })])
+  shown = text_of(named.reply(typed) + named.reply("/quit")).replace("\"{typed}\"", "what you said")
+  var expected =
+    text_of(model.reply(of_uncle) + model.reply("/quit")).replace("\"{of_uncle}\"", "what you said")
+  for owner in ["somebody's ", "your ", "the ", ""] {
+    uncle = "{owner}uncle"
+    expected = expected.replace(uncle, father.title).replace(words.capitalised(uncle), father.title)
+  }
+
+  expect shown == expected
+}
