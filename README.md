@@ -29,7 +29,8 @@ tells it sooner to someone who has been kind.
 | sleep until the storm clears | | `/quit`, or Ctrl-D |
 
 A father's own name only addresses him, so he takes the line as he would without it. Alone it counts
-as "Hello", and after a command as no words. You're still quoted as you typed it.
+as "Hello", and after a command as no words. You're still quoted as you typed it. Each of the other seven
+names means that father, however you type it, so "wick" and "quill" are always penguins.
 
 The penguins go by phrases and a small English vocabulary, and guess at the rest. They will
 sometimes take you the wrong way, and the commands are there for when it matters.

@@ -78,7 +78,7 @@ fn trimmed(word: Str) -> Str { unicode.trim_where(word, c => c is '\'' | '-') }
 
 // Splits a text into words, without the punctuation around them.
 pub fn split(text: Str) -> List<Text> {
-  plain = text.replace("’", "'")
+  plain = plainly_spelled(text)
   var found = List<Text>()
   for piece in unicode.split_where(plain, c => not is_in_word(c)) {
     word = trimmed(piece)
@@ -135,6 +135,11 @@ fn is_passed_over(this: Token, cue: Cue) -> Bool {
 }
 
 fn understand(this: Token, cue: Cue, next: read Token?) -> Word {
+  if Penguin.from_name(this.lower) is some(father) {
+    meaning = Entry { kind: :person, form: father.title, pronoun: :he }
+    return Word { spelling: father.title, meaning, article: :bare }
+  }
+
   known = lexicon.look_up(this.lower)
   if known is none and is_name(this, cue, next) {
     meaning = if cue is :whereabouts | :verb {

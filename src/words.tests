@@ -71,3 +71,8 @@ test "his name is never among the words left, whatever is round it" (pieces: Lis
   line = pieces.join(each(" Wick ", ",wick's.", "--WICK--"))
   expect parse(to_wick(line)).words.all(word => word.spelling.lower_ascii() != "wick")
 }
+
+test "a father's name is a word of its own" {
+  expect forms("PELL--he counts, like mungo’s egg") == "Pell|counting|Mungo|egg"
+  expect forms("the quills, the kiosk") == "quills|kiosk"
+}
