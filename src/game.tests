@@ -439,3 +439,17 @@ test "another father is spoken of as a man is, but by name" (
 
   expect shown == expected
 }
+
+test "comfort stays with the father you gave it to" {
+  comfort = each("You'll be a good dad", "Don't worry, friend.", "It's okay, babies are tough")
+  shown = storm_after([comfort] + shuffles(8))
+  expect shown.contains("Wick: It's you! You said, \"{phrase.with_stop(comfort)}\"")
+  expect not shown.contains("How your words got there")
+}
+
+test "comfort with news of your own in it comforts him, and is passed on" {
+  comfort = "I'm sorry, my dog died too"
+  expect storm_after([comfort] + shuffles(8)).contains("Wick: It's you! You said, \"{comfort}.\"")
+  expect storm_after([comfort])
+    .contains("How your words got there ~\n\n  You told Wick: \"{comfort}\"")
+}
