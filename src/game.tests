@@ -453,3 +453,70 @@ test "comfort with news of your own in it comforts him, and is passed on" {
   expect storm_after([comfort])
     .contains("How your words got there ~\n\n  You told Wick: \"{comfort}\"")
 }
+
+table Opening | typed: Str {
+  dont_worry  | "Don't worry,"
+  sorry       | "I'm sorry."
+  oh_my       | "Oh my, there there,"
+  dear        | "It's okay my dear you know"
+  command     | "/comfort"
+}
+
+table Owner | typed: Str | is_you: Bool {
+  nobody    | ""         | false
+  a         | "a"        | false
+  your      | "your"     | false
+  his       | "his"      | false
+  my        | "my"       | true
+  our       | "OUR"      | true
+}
+
+table Quality | typed: Str {
+  plain       | ""
+  old         | "old"
+  good        | "good"
+  two         | "two"
+  very_own    | "very own"
+}
+
+table Thing | typed: Str {
+  dad       | "dad"
+  friend    | "friend"
+  babies    | "babies"
+  dog       | "dog"
+  home      | "home"
+  dream     | "dream"
+  mortgage  | "mortgage"
+  sunday    | "Sunday"
+}
+
+data Named { owner: Owner, quality: Quality, thing: Thing }
+
+test "comfort starts a rumour just when it names something of yours" (
+  seed: Int,
+  opening: Opening,
+  things: List<Named>,
+  is_in_wind: Bool,
+) {
+  var game = Game(seed)
+  if is_in_wind { game.skip_to(4) }
+  listed = things.map(named => "{named.owner.typed} {named.quality.typed} {named.thing.typed}")
+  game.respond(screen.clean("{opening.typed} {listed.join(" and ")}".bytes))
+  expect game.storm.mind(game.meeting.neighbour).kindness is not none
+
+  is_passed_on = game.storm.ledger.tellings.any(telling => telling.teller == you)
+  expect is_passed_on == things.any(named => named.owner.is_you)
+}
+
+test "whatever else is in it, comfort with no my or our starts no rumour" (pieces: List<Step>) {
+  text = pieces
+    .map(piece => match piece {
+      :move(move) => move.typed[..]
+      :anything(text) => text[..]
+    })
+    .join(" ")
+  not_yours = words.split(text).filter(word => word.lower_ascii().cut('\'').0 is not ("my" | "our"))
+  var game = Game(1)
+  game.respond(screen.clean("/comfort {not_yours.join(" ")}".bytes))
+  expect game.storm.ledger.tellings.all(telling => telling.teller != you)
+}
