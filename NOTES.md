@@ -17,14 +17,15 @@
 6. When the storm clears, each father murmurs one thing to his egg, and it's a thing he remembers.
 7. Calling a father by his name never changes what he makes of the rest of my line.
 8. Whatever is quoted back as my words is what I typed.
+9. Comfort with no "my" or "our" in it never starts a rumour.
 
 ## Other rules
 - You always begin and end in the middle. The seed decides which penguin stands where.
 - Once in each lap you're alone at the very front, and that turn passes without a prompt.
 - A memory is worn once for each spell in the wind, and mended on the first turn out of it.
 - The wind drops a "not", so a thing that you denied may come back as true.
-- Small talk, and questions about his worry or another father, aren't passed on. Nor is comfort,
-  unless it mentions something of your own, such as "my dog".
+- Small talk, and questions about his worry or another father, aren't passed on.
+- In comfort, "my dear" and "my poor little one" name nothing, and so aren't passed on.
 - The punctuation that sets off his name goes with it. Of two commas round it one stays, unless they
   interrupt a phrase, as in "I'm not, Wick, happy". A command may follow his name.
 - A name inside a longer word, such as "wicked", "quills" or "pell-mell", isn't a name.

@@ -32,6 +32,10 @@ A father's own name only addresses him, so he takes the line as he would without
 as "Hello", and after a command as no words. You're still quoted as you typed it. Each of the other seven
 names means that father, however you type it, so "wick" and "quill" are always penguins.
 
+Comfort stays with the father you gave it to. It's passed on only when it names something after "my"
+or "our", as "I'm sorry, my dog died too" does. He can't tell a possession from an endearment, so
+"my friend" counts as something of yours.
+
 The penguins go by phrases and a small English vocabulary, and guess at the rest. They will
 sometimes take you the wrong way, and the commands are there for when it matters.
 

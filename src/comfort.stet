@@ -29,7 +29,7 @@ fn Game.hear_comfort(edit self, said: Wording) {
   @storm.mind(@meeting.neighbour).be_comforted(kind_words)
 
   // If there's news in it too, as in "I'm sorry, my dog died as well", he passes that on.
-  if said.words.any(word => word.article is :owned) { _ = @storm.say(you, said) }
+  if said.names_something_of_yours() { _ = @storm.say(you, said) }
   if said.text.is_empty() { @narrate("You lean against him, and say, \"{kind_words}\"") }
 
   worry = @worry()

@@ -520,3 +520,8 @@ test "whatever else is in it, comfort with no my or our starts no rumour" (piece
   game.respond(screen.clean("/comfort {not_yours.join(" ")}".bytes))
   expect game.storm.ledger.tellings.all(telling => telling.teller != you)
 }
+
+test "he isn't something of yours" {
+  comfort = each("Don't worry, my Wick", "There, there, my brave Wick")
+  expect not storm_after([comfort]).contains("How your words got there")
+}

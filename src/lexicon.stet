@@ -131,7 +131,14 @@ const small_words = """
   cheers cool dear several whether unless during toward towards inside outside above below upon
   """
 
+// The small words that can stand between "my" and its noun.
+const small_qualifiers = """
+  own dear good fine nice great kind best better favourite favorite true right only other same whole
+  first last next very many few one two three four five six seven eight nine ten hundred and
+  """
+
 const small = Set.of(small_words.words().map(word => "{word}"))
+const qualifiers = Set.of(small_qualifiers.words().map(word => "{word}"))
 const verbs = Set.of(plain_verbs.words().map(word => "{word}"))
 const entries = all_entries()
 
@@ -175,6 +182,12 @@ fn add(
 }
 
 pub fn is_small(word: Str) -> Bool { small.has(word) }
+
+// Whether a word only describes the noun after it. "Dream" and "cooking" can be nouns themselves.
+pub fn is_qualifier(word: Str) -> Bool {
+  entry = entries.get(word) else return qualifiers.has(word)
+  not entry.kind.is_noun() and entry.form == word and not word.ends_with("ing")
+}
 
 pub fn is_verb(word: Str) -> Bool { verbs.has(word) or verbs.has(word.trim_suffix("s")) }
 

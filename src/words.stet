@@ -88,12 +88,39 @@ pub fn split(text: Str) -> List<Text> {
   found
 }
 
-pub fn parse(text: Str) -> Wording {
+fn clauses(text: Str) -> List<List<Token>> {
   // Capitals only mark a name if the whole line isn't in them.
   source = if text == unicode.upper(text) { unicode.lower(text) } else { copy text }
+  unicode
+    .split_where(source, c => ends_clause(c))
+    .map(clause => split(clause).map(typed => token(typed)))
+}
+
+// Whether it names something after "my" or "our", as "my poor old dog" does and "my poor dear"
+// doesn't. A word's article can't say, since a "dad" is somebody's with or without a "my".
+pub fn Wording.names_something_of_yours(self) -> Bool {
+  for tokens in clauses(@gist()) {
+    var is_after_my = false
+    for this in tokens {
+      if this.lower is "my" | "our" {
+        is_after_my = true
+      } else if lexicon.is_qualifier(this.lower) {
+        continue
+      } else if lexicon.is_small(this.lower) or this.ending == "t" {
+        is_after_my = false
+      } else if is_after_my and not is_passed_over(this, :my_noun) {
+        return true
+      }
+    }
+  }
+
+  false
+}
+
+pub fn parse(text: Str) -> Wording {
   var words = List<Word>(), seen = Set<Text>()
-  for clause in unicode.split_where(source, c => ends_clause(c)) {
-    for word in take parse_clause(split(clause).map(typed => token(typed))) {
+  for tokens in clauses(text) {
+    for word in take parse_clause(tokens) {
       if seen.has(word.meaning.form) { continue }
       seen.add(word.meaning.form)
       words.push(word)

@@ -76,3 +76,22 @@ test "a father's name is a word of its own" {
   expect forms("PELL--he counts, like mungo’s egg") == "Pell|counting|Mungo|egg"
   expect forms("the quills, the kiosk") == "quills|kiosk"
 }
+
+test "something is yours if it's named after my or our" {
+  yours = each(
+    "Dogs die. My dog did",
+    "my dear old mother",
+    "my black and white cat",
+    "our Pell",
+    "my friend",
+  )
+  expect parse(yours).names_something_of_yours()
+  not_yours =
+    each("my dear", "my poor little one", "Oh my, babies", "my goodness babies cry", "mine")
+  expect not parse(not_yours).names_something_of_yours()
+}
+
+test "a wording that names something of yours has a word to pass on" (text: Text) {
+  said = parse("my {text}")
+  expect not said.names_something_of_yours() or not said.words.is_empty()
+}
