@@ -1,10 +1,7 @@
 # Notes
 
 ## Open questions
-- The spec doesn't say how long the storm is. It lasts two laps of the huddle, so that you meet
-  every father twice.
-- Is the player held to three words in the wind too? Here you may type what you like, but the
-  father beside you keeps three words of it at most.
+None.
 
 ## Rules that must always hold
 1. Every rumour traces back, through fathers who really stood side by side, to something that was
@@ -20,6 +17,8 @@
 9. Comfort with no "my" or "our" in it never starts a rumour.
 
 ## Other rules
+- The storm lasts two laps of the huddle, so that you meet every father twice.
+- You may type what you like in the wind, but the father beside you keeps three words of it at most.
 - You always begin and end in the middle. The seed decides which penguin stands where.
 - Once in each lap you're alone at the very front, and that turn passes without a prompt.
 - A memory is worn once for each spell in the wind, and mended on the first turn out of it.
