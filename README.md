@@ -48,7 +48,12 @@ sometimes take you the wrong way, and the commands are there for when it matters
   in the middle and six in the wind, never more than three running, and a place of his own. That
   the game goes through every turn of the plan is only tested.
 - **Comfort.** It's proved that a comforted penguin keeps your first kind words, whatever he hears
-  and whatever the weather. Recognising comfort, and his bringing it up, are only tested.
+  and whatever the weather. Recognising comfort, his bringing it up, and which comfort is passed on
+  are only tested.
+- **Names.** It's proved that reading past a father's name leaves the text to be quoted as you typed
+  it: the whole line if it has no "/", and otherwise no more than a beginning is cut off. That this
+  text is what gets printed, that his name changes nothing else, and how the other fathers are
+  spoken of, are only tested, partly by generated games.
 - **The wind.** It's proved that wearing a memory down leaves one to three of its telling words, and
   loses none that he cares more about than one he keeps. Finding those words, how much he cares for
   each, and mending are only tested. That he says three words at most in the wind is checked on
@@ -57,7 +62,7 @@ sometimes take you the wrong way, and the commands are there for when it matters
   that he holds. That each of them then murmurs it is only tested.
 
 ## Where things are
-All in src/: `huddle` says who stands where, `words`, `names` and `lexicon` read a remark, `wind` wears it
-down and `thaw` mends it. `mind`, `ledger` and `storm` carry the rumours about. `game` and its parts
-are the conversation, and `intent` guesses what you mean. The penguins are written in `cast`,
-`voices`, `pasts` and `worries`, which give away their secrets.
+All in src/: `huddle` says who stands where, `words`, `names` and `lexicon` read a remark, `wind`
+wears it down and `thaw` mends it. `mind`, `ledger` and `storm` carry the rumours about. `game` and
+its parts are the conversation, and `intent` guesses what you mean. The penguins are written in
+`cast`, `voices`, `pasts` and `worries`, which give away their secrets.

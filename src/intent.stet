@@ -101,6 +101,9 @@ table phrases_for(topic: SmallTalk) -> Str {
 // What a line means to the father that it's said to, and what he hears in it. His name only
 // addresses him, so it's in the wording's text, which gets quoted, and nowhere else.
 pub fn said_to(father: Penguin, typed: Str) -> (Intent, Wording) {
+  claim typed.ends_with(result.1.text)
+  claim typed.has('/') or result.1.text == typed
+
   line = words.without_name(typed, father)
   if line == typed { return (of(typed), words.parse(spoken(typed))) }
   if typed.starts_with("/") { return command_to(father, typed) }
