@@ -27,3 +27,7 @@ if grep -q "$(printf '\033')" out; then echo "an escape got through"; exit 1; fi
 seq 20000 | sed 's/^/fish/' | tr '\n' ' ' > line
 for _ in $(seq 49); do cat line; echo; done | "$PROGRAM" --seed 1 > out
 expect_text "It keeps every word."
+
+# A line may call him by name 100,000 times.
+{ seq 100000 | sed 's/.*/my, Wick, dog/' | tr '\n' ' '; echo; } | "$PROGRAM" --seed 69 > out
+expect_text "Somebody's dog"
