@@ -29,8 +29,8 @@ tells it sooner to someone who has been kind.
 | sleep until the storm clears | | `/quit`, or Ctrl-D |
 
 A father's own name only addresses him, so he takes the line as he would without it. Alone it counts
-as "Hello", and after a command as no words. You're still quoted as you typed it. Each of the other seven
-names means that father, however you type it, so "wick" and "quill" are always penguins.
+as "Hello", and after a command as no words. You're still quoted as you typed it. Each of the other
+seven names means that father, however you type it, so "wick" and "quill" are always penguins.
 
 Comfort stays with the father you gave it to. It's passed on only when it names something after "my"
 or "our", as "I'm sorry, my dog died too" does. He can't tell a possession from an endearment, so

@@ -335,7 +335,8 @@ fn with_name(line: Str, name: Str, position: Position) -> Text {
     }
     :after_comma => line.replace(", ", ", {name}, ")
     :last => if line.strip_suffix("?") is some(stem) { "{stem}, {name}?" } else { "{line}, {name}" }
-    :said_last => if line.starts_with("/") { "{line} {name}!" } else { "{line} ({name})" }
+    :said_last if line.starts_with("/") and not line.has(' ') => "{line} {name}!"
+    :said_last => "{line} ({name})"
   }
 }
 
@@ -379,6 +380,12 @@ test "calling him by name changes nothing but how you're quoted" (seed: Int, cal
 test "his name alone is a hello, even when he's waiting for your version" {
   lines = ["I miss my sister's kitchen"] + shuffles(7) + ["No"]
   expect storm_after(lines + ["Osk!"]) == storm_after(lines + ["Hello"])
+}
+
+test "an exclamation that ends with his name is the same kindness as it is without" {
+  second = shuffles(1) + ["/comfort shh now!"]
+  shown = storm_after(["/comfort shh now Wick!"] + second)
+  expect shown.replace("now Wick!", "now!") == storm_after(["/comfort shh now!"] + second)
 }
 
 test "a name isn't a command, and your egg hears every name" {
@@ -511,13 +518,13 @@ test "comfort starts a rumour just when it names something of yours" (
 test "whatever else is in it, comfort with no my or our starts no rumour" (pieces: List<Step>) {
   text = pieces
     .map(piece => match piece {
-      :move(move) => move.typed[..]
-      :anything(text) => text[..]
+      :move(move) => "{move.typed}"
+      :anything(text) => screen.clean(text.bytes)
     })
     .join(" ")
   not_yours = words.split(text).filter(word => word.lower_ascii().cut('\'').0 is not ("my" | "our"))
   var game = Game(1)
-  game.respond(screen.clean("/comfort {not_yours.join(" ")}".bytes))
+  game.respond("/comfort {not_yours.join(" ")}")
   expect game.storm.ledger.tellings.all(telling => telling.teller != you)
 }
 
