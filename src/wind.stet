@@ -6,7 +6,12 @@ pub const breath = 3  // This many words can be kept, or said, in the wind.
 
 // Returns the words that he still has after a turn in the wind, in the order that he heard them.
 pub fn wear(penguin: Penguin, heard: [Word]) -> List<Word> {
-  claim result.size <= 3 and result.is_empty() == heard.is_empty()
+  // The wind spares one word or two, takes one of three, and leaves three of any more.
+  claim result.size == if heard.size < 3 { heard.size } else if heard.size == 3 { 2 } else { 3 }
+  claim any places: List<Size> {
+    are_dearest(penguin, heard, places) and result == places.map(at => heard[at])
+  }
+
   claim every kept in result { heard.has(kept) }
   claim every kept in result {
     every word in heard {
@@ -14,37 +19,59 @@ pub fn wear(penguin: Penguin, heard: [Word]) -> List<Word> {
     }
   }
 
-  // The wind takes something from anything longer than two words.
   room = if heard.size == breath { breath - 1 } else { breath }
-  var held = List<Word>()
-  for at, word in heard {
+  var held = List<Size>()
+  for at in 0..heard.size {
     invariant held.size == min(at, room)
-    invariant at > room or held == heard[..at]
-    invariant every kept in held {
-      every other in heard[..at] {
-        held.has(other) or penguin.care_for(other) <= penguin.care_for(kept)
-      }
-    }
+    invariant every place in held { place < at }
+    invariant at > room or every other in 0..at { held[other] == other }
+    invariant are_dearest(penguin, heard[..at], held)
 
-    held.push(word)
-    if held.size > room { let_go(penguin, edit held) }
+    held.push(at)
+    if held.size > room { _ = held.remove(least_dear(penguin, heard, held)) }
   }
 
-  held
+  held.map(at => heard[at])
 }
 
-// Drops the word that he cares least for, or the last of them if there's a tie.
-fn let_go(penguin: Penguin, edit held: List<Word>) {
+// These places in what he heard are in order, none comes twice, and each beats all the others.
+pub spec fn are_dearest(penguin: Penguin, heard: [Word], places: [Size]) -> Bool {
+  (every at, place in places {
+    place < heard.size and every earlier in places[..at] { earlier < place }
+  })
+    and every kept in places {
+      every lost in 0..heard.size { places.has(lost) or beats(penguin, heard, kept, lost) }
+    }
+}
+
+// He cares more for one word than for the other, or as much, and heard it first.
+spec fn beats(penguin: Penguin, heard: [Word], one: Int, other: Int) -> Bool {
+  if not (0 <= one < heard.size and 0 <= other < heard.size) { return false }
+  lead = penguin.care_for(heard[one]) - penguin.care_for(heard[other])
+  lead > 0 or (lead == 0 and one < other)
+}
+
+// Finds the held word that he cares least for, or the last of them if there's a tie.
+fn least_dear(penguin: Penguin, heard: [Word], held: [Size]) -> Size {
   require not held.is_empty()
-
-  var least = 0
-  for at, word in held {
-    invariant every other in held[..at] { penguin.care_for(held[least]) <= penguin.care_for(other) }
-
-    if penguin.care_for(word) <= penguin.care_for(held[least]) { least = at }
+  proved require every place in held { place < heard.size }
+  claim result < held.size
+  claim every at, place in held {
+    lead = penguin.care_for(heard[place]) - penguin.care_for(heard[held[result]])
+    lead > 0 or (lead == 0 and at <= result)
   }
 
-  _ = held.remove(least)
+  var least = 0
+  for at, place in held {
+    invariant every before, other in held[..at] {
+      lead = penguin.care_for(heard[other]) - penguin.care_for(heard[held[least]])
+      lead > 0 or (lead == 0 and before <= least)
+    }
+
+    if penguin.care_for(heard[place]) <= penguin.care_for(heard[held[least]]) { least = at }
+  }
+
+  least
 }
 
 // What he can say of some words in the wind.
