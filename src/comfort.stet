@@ -26,7 +26,7 @@ fn Game.share_worry(edit self) {
 
 fn Game.hear_comfort(edit self, said: Wording) {
   kind_words = if said.text.is_empty() { "There, there." } else { said.text[..] }
-  @storm.mind(@meeting.neighbour).be_comforted(kind_words)
+  @storm.comfort(@meeting.neighbour, kind_words)
 
   // If there's news in it too, as in "I'm sorry, my dog died as well", he passes that on.
   if said.names_something_of_yours() { _ = @storm.say(you, said) }

@@ -25,7 +25,7 @@ fn Game.accept_correction(edit self, story: Size, said: Wording) {
   @meeting.disputed = none
   @meeting.is_on_rumour = false
   if said.words.is_empty() {
-    @storm.mind(@meeting.neighbour).drop_story(story)
+    @storm.drop_story(@meeting.neighbour, story)
     return @speak(if @warmth() is :wind { "Dropping. It." } else { "Then I'll stop telling it." })
   }
 

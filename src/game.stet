@@ -49,6 +49,8 @@ pub type Game {
   murmured: List<Memory> = [],         // the rumours that have been told to eggs
   stage: Stage = :storm,
 }
+  // Nothing that you type, and nothing that the storm does, takes a kindness from anyone.
+  claim every method { storm.keeps_kindness(old @storm, @storm) }
 
 const help = [
   "Type anything to say it to the father beside you. An empty line keeps you quiet.",

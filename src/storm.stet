@@ -13,6 +13,17 @@ pub type Storm {
   minds: List<Mind>,
   rng: Rng,
 }
+  claim @minds.size == penguins.size
+  claim every method { keeps_kindness(old self, self) }
+
+// Each father is still the same penguin, and still has any kind words that he had.
+pub spec fn keeps_kindness(before: Storm, after: Storm) -> Bool {
+  every father in penguins {
+    was = before.mind(father)
+    now = after.mind(father)
+    now.penguin == was.penguin and (was.kindness is none or now.kindness == was.kindness)
+  }
+}
 
 // Everyone but you.
 pub const penguins: List<Father> = [0, 1, 2, 3, 5, 6, 7, 8]
@@ -25,11 +36,15 @@ pub fn Storm.new(seed: Int) -> Storm {
   storm
 }
 
-pub fn Storm.mind(self, father: Father) -> edit Mind {
+// Where a father comes among the penguins.
+fn index_of(father: Father) -> Size {
   require father != you
 
-  @minds[if father < you { father } else { father - 1 }]
+  if father < you { father } else { father - 1 }
 }
+
+// Only the storm changes a mind, so that its claims cover all that can happen to one.
+pub fn Storm.mind(self, father: Father) -> read Mind { @minds[index_of(father)] }
 
 pub fn Storm.warmth(self, father: Father) -> Warmth { huddle.warmth(father, @turn) }
 
@@ -72,10 +87,20 @@ pub fn Storm.pass_on(edit self, teller: Father, memory: Memory) -> Size {
   heard_in
 }
 
+pub fn Storm.comfort(edit self, father: Father, kind_words: Str) {
+  claim @mind(father).kindness == ((old self).mind(father).kindness else kind_words)
+
+  @minds[index_of(father)].be_comforted(kind_words)
+}
+
+pub fn Storm.drop_story(edit self, father: Father, story: Size) {
+  @minds[index_of(father)].drop_story(story)
+}
+
 fn Storm.deliver(edit self, take memory: Memory) {
   hearer = @ledger.tellings[memory.heard_in].hearer
   warmth = @warmth(hearer)
-  if hearer != you { @mind(hearer).hear(memory, warmth) }
+  if hearer != you { @minds[index_of(hearer)].hear(memory, warmth) }
 }
 
 table rumours_per_turn(warmth: Warmth) -> Int {
