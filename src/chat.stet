@@ -2,6 +2,8 @@
 part of game
 
 fn Game.greet(edit self) {
+  claim brings_up_kindness(old self, self)
+
   voice = @voice()
   is_stranger = not @met.has(@meeting.neighbour)
   if is_stranger { @narrate("Beside you is {voice.look}.") }

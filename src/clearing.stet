@@ -6,6 +6,8 @@ const most_journeys = 3
 
 // You sleep through whatever is left of the storm, and everyone still takes his turns.
 pub fn Game.finish(edit self) {
+  claim @is_over()
+
   if @stage is :storm {
     if not @storm.is_last_turn() {
       @narrate("You doze off on your feet. The huddle carries you round, and talks over your head.")

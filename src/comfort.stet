@@ -25,6 +25,9 @@ fn Game.share_worry(edit self) {
 }
 
 fn Game.hear_comfort(edit self, said: Wording) {
+  claim @storm.mind(@meeting.neighbour).kindness
+    == ((old @storm).mind(@meeting.neighbour).kindness else as_kindness(said.text))
+
   kind_words = if said.text.is_empty() { "There, there." } else { said.text[..] }
   @storm.comfort(@meeting.neighbour, kind_words)
 
@@ -49,10 +52,12 @@ fn Game.hear_comfort(edit self, said: Wording) {
 }
 
 fn Game.recall_kindness(edit self, kind_words: Str) {
+  claim any line in lines_since(old self, self) { is_recalling(self, line, kind_words) }
+
   if @warmth() is :wind {
     @narrate("He works himself round until he is between you and the worst of it.")
     @speak("You. Were. Kind.")
   } else {
-    @speak(phrase.fill(@worry().remembers, [("words", phrase.with_stop(kind_words))]))
+    @speak(phrase.quote(@worry().remembers, kind_words))
   }
 }

@@ -13,7 +13,7 @@ import ./wind
 import ./words { Word, Wording }
 import ./worries { Worry }
 
-part bearings, chat, clearing, comfort, corrections, rumours, small_talk
+part bearings, chat, clearing, comfort, corrections, promises, rumours, small_talk
 
 pub const remarks_per_turn = 3
 
@@ -49,6 +49,9 @@ pub type Game {
   murmured: List<Memory> = [],         // the rumours that have been told to eggs
   stage: Stage = :storm,
 }
+  claim @meeting.neighbour != you
+  // What has happened stays there until it's shown.
+  claim every method except [take_lines] { (old @lines).is_prefix_of(@lines) }
   // Nothing that you type, and nothing that the storm does, takes a kindness from anyone.
   claim every method { storm.keeps_kindness(old @storm, @storm) }
 
@@ -74,10 +77,26 @@ pub fn Game.new(seed: Int) -> Game {
 pub fn Game.is_over(self) -> Bool { @stage is :over }
 
 // Returns what has happened since the last call.
-pub fn Game.take_lines(edit self) -> List<Line> { replace(edit @lines, []) }
+pub fn Game.take_lines(edit self) -> List<Line> {
+  claim result == old @lines and identical(self, Game { ..old self, lines: [] })
+
+  replace(edit @lines, [])
+}
 
 pub fn Game.respond(edit self, typed: Str) {
   require not @is_over()
+
+  // If he takes it as comfort, and it's the first that you've given him, he keeps your words.
+  claim if old @stage is :storm
+      and intent.said_to((old self).penguin(), typed) returns (:comfort, said) {
+    father = old @meeting.neighbour
+    @storm.mind(father).kindness == ((old @storm).mind(father).kindness else as_kindness(said.text))
+  }
+
+  // Whenever a shuffle brings you to a father whom you've comforted, he brings it up.
+  claim if @stage is :storm and @storm.turn != old @storm.turn {
+    brings_up_kindness(old self, self)
+  }
 
   // Your last words are for your egg, which has no name yet.
   (meant, said) = if @stage is :last_words {
@@ -119,12 +138,16 @@ fn Game.show_help(edit self) {
 }
 
 fn Game.shuffle(edit self) {
+  claim if @stage is :storm { brings_up_kindness(old self, self) }
+
   if @storm.is_last_turn() { return @clear_up() }
   @storm.shuffle()
   @arrive()
 }
 
 fn Game.arrive(edit self) {
+  claim if @stage is :storm { brings_up_kindness(old self, self) }
+
   neighbour = huddle.neighbour(you, @storm.turn) else {
     @lines.push(:heading("{scenery.name(@warmth())}, alone"))
     @narrate(scenery.at(@storm.turn))

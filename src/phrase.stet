@@ -19,6 +19,16 @@ pub fn fill(template: Str, fillers: [(Str, Str)]) -> Text {
   line
 }
 
+// Puts what somebody said in a template's <words>.
+pub fn quote(template: Str, said: Str) -> Text {
+  claim result.contains(said)
+
+  (before, some(after)) = template.cut_text("<words>") else panic("it has a place for the words")
+  line = "{before}{with_stop(said)}{after}"
+  prove appears_at(line.bytes, said.bytes, before.size)
+  line
+}
+
 // `owner` is a word such as "your" or "somebody's".
 pub fn noun(word: Word, owner: Str) -> Text {
   match word.article {
@@ -41,3 +51,4 @@ pub fn series(items: [Text]) -> Text {
 
 expect fill("<a> and <b>.", [("a", "<b>"), ("b", "c")]) == "<b> and c."
 expect series(["a"]) == "a" and series(["a", "b", "c"]) == "a, b and c"
+expect quote("You said, '<words>' So.", "<words>") == "You said, '<words>.' So."

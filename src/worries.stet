@@ -152,3 +152,8 @@ test "a worry can be gasped in three words, and has three stages" {
   worry = of(each(Penguin.all))
   expect worry.gasp.words().count() <= 3 and worry.stages.size == 3
 }
+
+test "each of them has one place for your words when you meet again, and no other slot" {
+  remembers = of(each(Penguin.all)).remembers
+  expect remembers.contains("\"<words>\"") and remembers.count("<") == 1
+}
