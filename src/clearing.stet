@@ -21,6 +21,8 @@ pub fn Game.finish(edit self) {
 }
 
 fn Game.clear_up(edit self) {
+  proved require @storm.is_last_turn()
+
   @storm.clear()
   @stage = :last_words
   @lines.push(:heading("The storm clears"))

@@ -95,6 +95,34 @@ pub proof fn turns_are_fair(father: Father) {
   claim turns_spent(father, :wind, turns) == 6 by { unfold turns_spent(father, :wind, turns) 19 }
 }
 
+// This is the weather that the plan gives a father, from the first turn up to this one.
+pub spec fn follows_plan(father: Father, felt: [Warmth], turn: Turn) -> Bool {
+  felt.size == turn + 1 and every at in 0..=turn { felt[at] == warmth(father, at) }
+}
+
+// Eight turns in the middle and six in the wind, and never more than three of those running.
+pub spec fn is_fair(felt: [Warmth]) -> Bool {
+  felt.count(each => each is :middle) == 8
+    and felt.count(each => each is :wind) == 6
+    and every at in 3..felt.size {
+      any near in at - 3..=at { felt[near] is not :wind }
+    }
+}
+
+pub proof fn whole_plan_is_fair(father: Father, felt: [Warmth]) {
+  require follows_plan(father, felt, turns - 1)
+  claim is_fair(felt)
+
+  turns_are_fair(father)
+  prove every until in 0..=turns {
+    felt[..until].count(each => each is :middle) == turns_spent(father, :middle, until)
+  }
+
+  prove every until in 0..=turns {
+    felt[..until].count(each => each is :wind) == turns_spent(father, :wind, until)
+  }
+}
+
 test "you meet each father once in a lap, and at least once out of the wind" {
   other = each(0..size)
   if other == you { return }

@@ -23,7 +23,8 @@ pub type Mind {
   pub readonly penguin: Penguin,
   pub readonly memories: List<Memory> = [],
   pub readonly kindness: Text? = none,  // the first thing that you said to comfort him
-  dropped: Map<Size, Size> = Map(),     // the origin of the version that he gave up, for each story
+  dropped: Map<Size, Size> = Map(),  // the origin of the version that he gave up, for each story
+  pub readonly felt: ProofOnly<List<Warmth>> = proof_only([]),  // the weather of each of his turns
 }
   // Nothing that happens to him, in the wind or out of it, takes away a word of your kindness.
   claim every method {
@@ -68,14 +69,27 @@ pub fn Mind.be_comforted(edit self, kind_words: Str) {
 
 // Takes a turn in this weather.
 pub fn Mind.weather(edit self, warmth: Warmth, edit rng: Rng) {
+  claim @felt == old @felt + [warmth]
+  claim @feels(warmth)
+
+  @felt = proof_only(@felt + [warmth])
+  if warmth is not :wind { return @thaw(edit rng) }
+  for edit memory in @memories { wear_down(@penguin, edit memory) }
+}
+
+// His memories are all worn in the wind, and none is out of it.
+pub spec fn Mind.feels(self, warmth: Warmth) -> Bool {
+  every memory in @memories { memory.is_worn == (warmth is :wind) }
+}
+
+pub fn Mind.thaw(edit self, edit rng: Rng) {
+  claim every memory in @memories { not memory.is_worn }
+
   for edit memory in @memories {
-    if warmth is :wind {
-      wear_down(@penguin, edit memory)
-    } else if memory.is_worn {
-      memory.wording = thaw.mend(@penguin, memory.wording.words, edit rng)
-      memory.is_worn = false
-      memory.mends += 1
-    }
+    if not memory.is_worn { continue }
+    memory.wording = thaw.mend(@penguin, memory.wording.words, edit rng)
+    memory.is_worn = false
+    memory.mends += 1
   }
 }
 

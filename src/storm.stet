@@ -14,6 +14,8 @@ pub type Storm {
   rng: Rng,
 }
   claim @minds.size == penguins.size
+  // Each penguin has had every turn so far, in the weather that the plan gives him.
+  claim every at, father in penguins { huddle.follows_plan(father, @minds[at].felt, @turn) }
   claim every method { keeps_kindness(old self, self) }
 
 // Each father is still the same penguin, and still has any kind words that he had.
@@ -31,7 +33,9 @@ pub const penguins: List<Father> = [0, 1, 2, 3, 5, 6, 7, 8]
 pub fn Storm.new(seed: Int) -> Storm {
   var rng = random.new(seed), order = Penguin.all.map(penguin => penguin)
   rng.shuffle(edit order)
-  var storm = Storm { minds: order.map(penguin => Mind(penguin)), rng }
+  var minds = order.map(penguin => Mind(penguin))
+  weather(edit minds, 0, edit rng)
+  var storm = Storm { minds, rng }
   storm.gossip()
   storm
 }
@@ -52,15 +56,33 @@ pub fn Storm.is_last_turn(self) -> Bool { @turn == huddle.turns - 1 }
 
 pub fn Storm.shuffle(edit self) {
   require not @is_last_turn()
+  claim @turn == old @turn + 1
 
   @turn += 1
-  for at, father in penguins { @minds[at].weather(huddle.warmth(father, @turn), edit @rng) }
+  weather(edit @minds, @turn, edit @rng)
   @gossip()
+}
+
+fn weather(edit minds: [Mind], turn: Turn, edit rng: Rng) {
+  require minds.size == penguins.size
+  claim every at, father in penguins {
+    was = (old minds)[at]
+    minds[at].felt == was.felt + [huddle.warmth(father, turn)]
+      and minds[at].penguin == was.penguin
+      and minds[at].kindness == was.kindness
+  }
+
+  for at, father in penguins { minds[at].weather(huddle.warmth(father, turn), edit rng) }
 }
 
 // The wind stops, so whoever was in it thaws.
 pub fn Storm.clear(edit self) {
-  for edit each in @minds { each.weather(:middle, edit @rng) }
+  proved require @is_last_turn()
+  claim every father in penguins { huddle.is_fair(@mind(father).felt) } by {
+    huddle.whole_plan_is_fair(father, @mind(father).felt)
+  }
+
+  for edit each in @minds { each.thaw(edit @rng) }
 }
 
 // A father says something of his own to the penguin beside him. Returns the new story.
