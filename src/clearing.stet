@@ -6,6 +6,7 @@ const most_journeys = 3
 
 // You sleep through whatever is left of the storm, and everyone still takes his turns.
 pub fn Game.finish(edit self) {
+  proved require not @is_over()
   claim @is_over()
 
   if @stage is :storm {
@@ -13,7 +14,7 @@ pub fn Game.finish(edit self) {
       @narrate("You doze off on your feet. The huddle carries you round, and talks over your head.")
     }
 
-    while not @storm.is_last_turn() { @storm.shuffle() }
+    while not @storm.is_last_turn() { @next_turn() }
     @clear_up()
   }
 
@@ -64,6 +65,8 @@ fn Game.those_who_murmur_kindness(self) -> List<Father> {
 }
 
 fn Game.close(edit self, last_words: Str) {
+  proved require @stage is :last_words
+
   @stage = :over
   if last_words.is_empty() {
     @narrate("You only breathe on it. It seems to know what you mean.")

@@ -49,7 +49,11 @@ pub type Game {
   murmured: List<Memory> = [],         // the rumours that have been told to eggs
   stage: Stage = :storm,
 }
-  claim @meeting.neighbour != you
+  claim @meeting.neighbour != you and 0 <= @meeting.remarks < remarks_per_turn
+  // The father who talks to you is the one who really stands beside you.
+  claim if huddle.neighbour(you, @storm.turn) is some(father) { @meeting.neighbour == father }
+  // However you play, the storm lasts until everyone has had all his turns.
+  claim @stage is :storm or @storm.is_last_turn()
   // What has happened stays there until it's shown.
   claim every method except [take_lines] { (old @lines).is_prefix_of(@lines) }
   // Nothing that you type, and nothing that the storm does, takes a kindness from anyone.
@@ -62,6 +66,9 @@ const help = [
 ]
 
 pub fn Game.new(seed: Int) -> Game {
+  claim result.stage is :storm and result.storm.turn == 0 and result.meeting.remarks == 0
+  claim shows_turn(result.lines, 0)
+
   neighbour = huddle.neighbour(you, 0) else panic("you begin in the middle")
   var game = Game {
     storm: Storm(seed),
@@ -98,6 +105,19 @@ pub fn Game.respond(edit self, typed: Str) {
     brings_up_kindness(old self, self)
   }
 
+  // Unless you go to sleep, you're shown every turn, and each lasts as long as any other.
+  claim if old @stage is :storm and intent.said_to((old self).penguin(), typed) returns (meant, _) {
+    match meant {
+      :quit => @is_over()
+      :shuffle => moves_on(old self, self)
+      :help | :look | :unknown_command => stays(old self, self, remarks: 0)
+      _ if old @meeting.remarks < 2 and @meeting.disputed is none =>
+        stays(old self, self, remarks: 1)
+      _ => (old @meeting.remarks == 2 and moves_on(old self, self))
+        or (@meeting.disputed is not none and stays(old self, self, remarks: 0))
+    }
+  }
+
   // Your last words are for your egg, which has no name yet.
   (meant, said) = if @stage is :last_words {
     (intent.of(typed), words.parse(intent.spoken(typed)))
@@ -129,8 +149,7 @@ pub fn Game.respond(edit self, typed: Str) {
 
   // If he has asked for your version, the shuffle waits for it.
   if @meeting.disputed is not none { return }
-  @meeting.remarks += 1
-  if @meeting.remarks == remarks_per_turn { @shuffle() }
+  if @meeting.remarks + 1 == remarks_per_turn { @shuffle() } else { @meeting.remarks += 1 }
 }
 
 fn Game.show_help(edit self) {
@@ -138,28 +157,41 @@ fn Game.show_help(edit self) {
 }
 
 fn Game.shuffle(edit self) {
+  proved require @stage is :storm
+  claim moves_on(old self, self)
   claim if @stage is :storm { brings_up_kindness(old self, self) }
 
   if @storm.is_last_turn() { return @clear_up() }
-  @storm.shuffle()
+  @next_turn()
+  if huddle.neighbour(you, @storm.turn) is none {
+    @show_scene("alone")
+    @stand_alone()
+    @next_turn()
+  }
+
   @arrive()
 }
 
+// Every turn begins here, whether or not you're awake for it.
+fn Game.next_turn(edit self) {
+  @storm.shuffle()
+  if huddle.neighbour(you, @storm.turn) is some(neighbour) { @meeting = Meeting { neighbour } }
+}
+
 fn Game.arrive(edit self) {
-  claim if @stage is :storm { brings_up_kindness(old self, self) }
+  claim shows_turn(lines_since(old self, self), @storm.turn)
+  claim brings_up_kindness(old self, self)
 
-  neighbour = huddle.neighbour(you, @storm.turn) else {
-    @lines.push(:heading("{scenery.name(@warmth())}, alone"))
-    @narrate(scenery.at(@storm.turn))
-    @stand_alone()
-    return @shuffle()
-  }
-
-  @meeting = Meeting { neighbour }
-  @lines.push(:heading("{scenery.name(@warmth())}, beside {@penguin().title}"))
-  @narrate(scenery.at(@storm.turn))
+  @show_scene("beside {@penguin().title}")
   @greet()
-  @met.add(neighbour)
+  @met.add(@meeting.neighbour)
+}
+
+fn Game.show_scene(edit self, company: Str) {
+  claim shows_turn(lines_since(old self, self), @storm.turn)
+
+  @lines.push(:heading("{scenery.name(@warmth())}, {company}"))
+  @narrate(scenery.at(@storm.turn))
 }
 
 fn Game.warmth(self) -> Warmth { @storm.warmth(you) }

@@ -5,6 +5,33 @@ spec fn lines_since(before: Game, after: Game) -> [Line] {
   after.lines[min(before.lines.size, after.lines.size)..]
 }
 
+// You're still in the same turn, and have made this many more of your remarks.
+spec fn stays(before: Game, after: Game, remarks: Int) -> Bool {
+  after.stage is :storm
+    and after.storm.turn == before.storm.turn
+    and after.meeting.remarks == before.meeting.remarks + remarks
+}
+
+// You go on to the next father, with all your remarks to make, and see each turn on the way there.
+// After the last turn, the storm clears.
+spec fn moves_on(before: Game, after: Game) -> Bool {
+  if before.storm.is_last_turn() { return after.stage is :last_words }
+  after.stage is :storm
+    and after.storm.turn > before.storm.turn
+    and after.meeting.remarks == 0
+    and every turn in before.storm.turn + 1..=after.storm.turn {
+      shows_turn(lines_since(before, after), turn)
+        and (huddle.neighbour(you, turn) is none) == (turn < after.storm.turn)
+    }
+}
+
+// There's a heading that names the weather that the plan gives you in this turn.
+spec fn shows_turn(lines: [Line], turn: Turn) -> Bool {
+  any line in lines {
+    line is :heading(text) and text.starts_with(scenery.name(huddle.warmth(you, turn)))
+  }
+}
+
 // A bare /comfort has no words of its own.
 spec fn as_kindness(text: Str) -> Str {
   if text.is_empty() { "There, there." } else { text }

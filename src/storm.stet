@@ -31,6 +31,8 @@ pub spec fn keeps_kindness(before: Storm, after: Storm) -> Bool {
 pub const penguins: List<Father> = [0, 1, 2, 3, 5, 6, 7, 8]
 
 pub fn Storm.new(seed: Int) -> Storm {
+  claim result.turn == 0
+
   var rng = random.new(seed), order = Penguin.all.map(penguin => penguin)
   rng.shuffle(edit order)
   var minds = order.map(penguin => Mind(penguin))
