@@ -8,45 +8,71 @@ const most_journeys = 3
 pub fn Game.finish(edit self) {
   proved require not @is_over()
   claim @is_over()
+  claim if old @stage is :storm { shows_ending(old self, self) } else { is_silent(old self, self) }
 
   if @stage is :storm {
     if not @storm.is_last_turn() {
       @narrate("You doze off on your feet. The huddle carries you round, and talks over your head.")
     }
 
-    while not @storm.is_last_turn() { @next_turn() }
+    while not @storm.is_last_turn() {
+      invariant @stage is :storm and (old @lines).is_prefix_of(@lines)
+
+      @next_turn()
+    }
+
     @clear_up()
+    prove shows_ending(old self, self)
   }
 
+  spec cleared = self
   @close("")
+  prove if old @stage is :storm { shows_ending(old self, self) } by {
+    ending_stands(old self, cleared, self)
+  }
 }
 
 fn Game.clear_up(edit self) {
-  proved require @storm.is_last_turn()
+  proved require @stage is :storm and @storm.is_last_turn()
+  claim @stage is :last_words and shows_ending(old self, self)
 
   @storm.clear()
   @stage = :last_words
+  spec start = @lines.size
   @lines.push(:heading("The storm clears"))
   @narrate(scenery.clearing)
   speaks_of_you = @those_who_murmur_kindness()
-  for father in storm.penguins {
-    mind = copy @storm.mind(father)
-    murmur = mind.murmur(speaks_of_you.has(father), @murmured.map(memory => memory.story))
-    text = match murmur {
-      :kindness(kind_words) => phrase.with_stop(kind_words)
-      :rumour(memory) => phrase.with_stop(memory.wording.text)
-      :own_thought => cast.slip(mind.penguin)
-    }
+  for done, father in storm.penguins {
+    invariant start < @lines.size and @lines[start] == :heading("The storm clears")
+    invariant are_murmurs(@storm, storm.penguins[..done], speech_in(@lines[start..]))
 
-    if murmur is :rumour(memory) { @murmured.push(memory) }
-    @lines.push(:pause)
-    @narrate(voices.of(mind.penguin).bends)
-    @lines.push(:speech(mind.penguin.title, text))
-    if @relieved.has(father) { @narrate(worries.of(mind.penguin).afterwards) }
+    @show_murmur(father, speaks_of_you.has(father))
   }
 
+  spec murmured = self
+  prove shows_ending(old self, self)
   @lines.push(:pause)
   @narrate("That leaves you. What do you tell your egg?")
+  proof ending_stands(old self, murmured, self)
+}
+
+fn Game.show_murmur(edit self, father: Father, speaks_of_you: Bool) {
+  claim identical(@storm, old @storm)
+  claim speech_in(lines_since(old self, self)) is [line] and is_murmur(@storm.mind(father), line)
+
+  mind = copy @storm.mind(father)
+  murmur = mind.murmur(speaks_of_you, @murmured.map(memory => memory.story))
+  text = match murmur {
+    :kindness(kind_words) => phrase.with_stop(kind_words)
+    :rumour(memory) => phrase.with_stop(memory.wording.text)
+    :own_thought => cast.slip(mind.penguin)
+  }
+
+  if murmur is :rumour(memory) { @murmured.push(memory) }
+  @lines.push(:pause)
+  @narrate(voices.of(mind.penguin).bends)
+  @lines.push(:speech(mind.penguin.title, text))
+  if @relieved.has(father) { @narrate(worries.of(mind.penguin).afterwards) }
 }
 
 // Those who told you everything come first, and no two say the same thing.
@@ -66,6 +92,7 @@ fn Game.those_who_murmur_kindness(self) -> List<Father> {
 
 fn Game.close(edit self, last_words: Str) {
   proved require @stage is :last_words
+  claim @is_over() and is_silent(old self, self) and identical(@storm, old @storm)
 
   @stage = :over
   if last_words.is_empty() {
@@ -85,12 +112,16 @@ fn Game.close(edit self, last_words: Str) {
 }
 
 fn Game.show_journey(edit self, memory: Memory) {
+  claim is_silent(old self, self)
+
   var steps = @storm.ledger.trail(memory.heard_in).reversed().map(step => {
     ("{words.capitalised(@name(step.teller))} told {@name(step.hearer)}", step.wording.text)
   })
 
   steps.push(("{@name(@telling(memory).hearer)} told his egg", memory.wording.text))
   for at, (who_told, text) in steps {
+    invariant is_silent(old self, self)
+
     is_same = at > 0 and steps[at - 1].1 == text
     @narrate(if is_same { "{who_told} the same." } else { "{who_told}: \"{text}\"" })
   }

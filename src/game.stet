@@ -4,7 +4,7 @@ import ./cast { Penguin }
 import ./huddle { Father, Turn, Warmth, you }
 import ./intent { SmallTalk }
 import ./ledger { Telling }
-import ./mind { Memory }
+import ./mind { Memory, Mind }
 import ./phrase
 import ./scenery
 import ./storm { Storm }
@@ -118,6 +118,13 @@ pub fn Game.respond(edit self, typed: Str) {
     }
   }
 
+  // However the storm ends, each father murmurs one thing, and after that nobody speaks.
+  claim if old @stage is :storm {
+    @stage is :storm or shows_ending(old self, self)
+  } else {
+    @stage is not :storm and is_silent(old self, self)
+  }
+
   // Your last words are for your egg, which has no name yet.
   (meant, said) = if @stage is :last_words {
     (intent.of(typed), words.parse(intent.spoken(typed)))
@@ -159,7 +166,11 @@ fn Game.show_help(edit self) {
 fn Game.shuffle(edit self) {
   proved require @stage is :storm
   claim moves_on(old self, self)
-  claim if @stage is :storm { brings_up_kindness(old self, self) }
+  claim if @stage is :storm {
+    brings_up_kindness(old self, self)
+  } else {
+    shows_ending(old self, self)
+  }
 
   if @storm.is_last_turn() { return @clear_up() }
   @next_turn()

@@ -40,6 +40,8 @@ pub fn noun(word: Word, owner: Str) -> Text {
 
 // Ends a text with a full stop, unless it has an ending of its own.
 pub fn with_stop(text: Str) -> Text {
+  claim result == text or result == text + "."
+
   if text.last_bytes(1) is "." | "!" | "?" { text } else { "{text}." }
 }
 

@@ -50,3 +50,50 @@ spec fn is_recalling(game: Game, line: Line, kind_words: Str) -> Bool {
   speaker == game.storm.mind(game.meeting.neighbour).penguin.title
     and if is_in_wind { text == "You. Were. Kind." } else { text.contains(kind_words) }
 }
+
+spec fn speech_in(lines: [Line]) -> [Line] { lines.filter(line => line is :speech(_, _)) }
+
+spec fn is_silent(before: Game, after: Game) -> Bool {
+  every at in before.lines.size..after.lines.size { after.lines[at] is not :speech(_, _) }
+}
+
+// The storm has just cleared, and all that's been said since is one murmur from each father.
+spec fn shows_ending(before: Game, after: Game) -> Bool {
+  any at in before.lines.size..after.lines.size {
+    after.lines[at] == :heading("The storm clears")
+      and are_murmurs(after.storm, storm.penguins, speech_in(after.lines[at..]))
+  }
+}
+
+spec fn are_murmurs(cleared: Storm, fathers: [Father], speech: [Line]) -> Bool {
+  speech.size == fathers.size and every at, father in fathers {
+    father != you and is_murmur(cleared.mind(father), speech[at])
+  }
+}
+
+// It's your kindness, or a rumour that he holds. Only if he holds none may it be his own thought.
+spec fn is_murmur(mind: Mind, line: Line) -> Bool {
+  :speech(speaker, text) = line else return false
+  speaker == mind.penguin.title
+    and ((mind.kindness is some(kind_words) and reads(text, kind_words))
+      or (any memory in mind.memories { reads(text, memory.wording.text) })
+      or (mind.memories.is_empty() and text == cast.slip(mind.penguin)))
+}
+
+// A full stop may have been added.
+spec fn reads(text: Str, said: Str) -> Bool { text == said or text == said + "." }
+
+// Narration after the murmurs doesn't change them.
+proof fn ending_stands(before: Game, cleared: Game, after: Game) {
+  require shows_ending(before, cleared), is_silent(cleared, after)
+  require cleared.lines.is_prefix_of(after.lines), identical(cleared.storm, after.storm)
+  claim shows_ending(before, after)
+
+  added = after.lines[cleared.lines.size..]
+  prove speech_in(added) == []
+  prove every at in 0..cleared.lines.size {
+    speech_in(after.lines[at..]) == speech_in(cleared.lines[at..])
+  } by {
+    prove after.lines[at..] == cleared.lines[at..] + added
+  }
+}

@@ -84,6 +84,10 @@ pub fn Storm.clear(edit self) {
     huddle.whole_plan_is_fair(father, @mind(father).felt)
   }
 
+  claim every father in penguins {
+    every memory in @mind(father).memories { not memory.is_worn }
+  }
+
   for edit each in @minds { each.thaw(edit @rng) }
 }
 
