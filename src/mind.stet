@@ -14,7 +14,7 @@ pub data Memory {
   author: Father,    // who spoke at the origin
   wording: Wording,  // as he has it now
   is_worn: Bool = false,
-  mends: Int = 0,  // how often it has been mended on its way
+  mends: Size = 0,  // how often it has been mended on its way
 }
 
 pub fn Memory.is_correction(self) -> Bool { @origin != @story }
@@ -47,6 +47,15 @@ pub fn Mind.is_news(self, offered: Memory) -> Bool {
 }
 
 pub fn Mind.hear(edit self, take memory: Memory, warmth: Warmth) {
+  // It takes the place of any other version, and in the wind it's worn as he hears it.
+  claim @memories.last() is some(now)
+    and @memories == (old @memories).filter(known => known.story != now.story) + [now]
+    and if warmth is :wind {
+      is_weathered(@penguin, :wind, old memory, now)
+    } else {
+      now == old memory
+    }
+
   if warmth is :wind { wear_down(@penguin, edit memory) }
   @forget(memory.story)
   @memories.push(memory)
@@ -70,35 +79,57 @@ pub fn Mind.be_comforted(edit self, kind_words: Str) {
 // Takes a turn in this weather.
 pub fn Mind.weather(edit self, warmth: Warmth, edit rng: Rng) {
   claim @felt == old @felt + [warmth]
-  claim @feels(warmth)
+  claim @has_weathered(old @memories, warmth)
 
   @felt = proof_only(@felt + [warmth])
   if warmth is not :wind { return @thaw(edit rng) }
   for edit memory in @memories { wear_down(@penguin, edit memory) }
 }
 
-// His memories are all worn in the wind, and none is out of it.
-pub spec fn Mind.feels(self, warmth: Warmth) -> Bool {
-  every memory in @memories { memory.is_worn == (warmth is :wind) }
+pub fn Mind.thaw(edit self, edit rng: Rng) {
+  claim @has_weathered(old @memories, :middle)
+
+  for edit memory in @memories { mend(@penguin, edit memory, edit rng) }
 }
 
-pub fn Mind.thaw(edit self, edit rng: Rng) {
-  claim every memory in @memories { not memory.is_worn }
-
-  for edit memory in @memories {
-    if not memory.is_worn { continue }
-    memory.wording = thaw.mend(@penguin, memory.wording.words, edit rng)
-    memory.is_worn = false
-    memory.mends += 1
-  }
+// He has all the memories that he had, and each has had a turn in this weather.
+pub spec fn Mind.has_weathered(self, had: [Memory], warmth: Warmth) -> Bool {
+  @memories.size == had.size
+    and every at, was in had { is_weathered(@penguin, warmth, was, @memories[at]) }
 }
 
 // One spell in the wind wears a memory once, however many turns it lasts.
 fn wear_down(penguin: Penguin, edit memory: Memory) {
+  claim is_weathered(penguin, :wind, old memory, memory)
+
   if memory.is_worn { return }
-  kept = wind.wear(penguin, memory.wording.words)
-  memory.wording = Wording { text: wind.gasp(kept), words: kept }
+  memory.wording = wind.scraps(penguin, memory.wording.words)
   memory.is_worn = true
+}
+
+fn mend(penguin: Penguin, edit memory: Memory, edit rng: Rng) {
+  claim is_weathered(penguin, :middle, old memory, memory)
+
+  if not memory.is_worn { return }
+  memory.wording = thaw.mend(penguin, memory.wording.words, edit rng)
+  memory.is_worn = false
+  memory.mends += 1
+}
+
+// What a turn in this weather does to a memory. The wind leaves him his dearest words of a whole
+// one, and out of it he mends a worn one from his own past. Nothing else changes.
+pub spec fn is_weathered(penguin: Penguin, warmth: Warmth, was: Memory, now: Memory) -> Bool {
+  if was.is_worn == (warmth is :wind) { return now == was }
+  now == Memory { ..was, wording: now.wording, is_worn: not was.is_worn, mends: now.mends }
+    and words.are_drawn_from(now.wording.words, was.wording.words)
+    and if warmth is :wind {
+      now.mends == was.mends
+        and wind.is_gasp(now.wording)
+        and wind.wear(penguin, was.wording.words) returns _
+        and now.wording.words == wind.wear(penguin, was.wording.words)
+    } else {
+      now.mends == was.mends + 1 and thaw.is_mending(penguin, was.wording.words, now.wording)
+    }
 }
 
 // How much a memory means to him, which is as much as its dearest word.

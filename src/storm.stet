@@ -155,11 +155,7 @@ fn Storm.let_slip(edit self, teller: Father) {
   if @ledger.tellings.any(telling => telling.teller == teller and telling.source is none) { return }
   penguin = @mind(teller).penguin
   var wording = words.parse(cast.slip(penguin))
-  if @warmth(teller) is :wind {
-    kept = wind.wear(penguin, wording.words)
-    wording = Wording { text: wind.gasp(kept), words: kept }
-  }
-
+  if @warmth(teller) is :wind { wording = wind.scraps(penguin, wording.words) }
   _ = @say(teller, wording)
 }
 

@@ -25,6 +25,9 @@ fn cast_roles(kept: [Word]) -> Roles {
 
 // Returns a whole sentence that has every kept word in it.
 pub fn mend(penguin: Penguin, kept: [Word], edit rng: Rng) -> Wording {
+  claim is_mending(penguin, kept, result)
+  claim words.are_drawn_from(result.words, kept)
+
   past = pasts.of(penguin)
   roles = cast_roles(kept)
   openings = if roles.states.is_empty() { past.fates } else { past.scenes }
@@ -36,18 +39,47 @@ pub fn mend(penguin: Penguin, kept: [Word], edit rng: Rng) -> Wording {
     past.company
   }
 
-  memory = "{recall(openings, kept, edit rng)}, {recall(closings, kept, edit rng)}"
+  opening = recall(openings, kept, edit rng)
+  closing = recall(closings, kept, edit rng)
+  weave(kept, opening, closing)
+}
+
+// It's two of this penguin's own memories, woven round these words.
+pub spec fn is_mending(penguin: Penguin, kept: [Word], wording: Wording) -> Bool {
+  opaque
+  past = pasts.of(penguin)
+  any opening in past.scenes + past.fates {
+    any closing in past.endings + past.haunts + past.company {
+      weave(kept, opening, closing) returns _ and wording == weave(kept, opening, closing)
+    }
+  }
+}
+
+fn weave(kept: [Word], opening: Str, closing: Str) -> Wording {
+  // All the kept words come first, in order, and any others are marked as his own.
+  claim result.words.size >= kept.size
+  claim every at, word in result.words {
+    if at < kept.size {
+      word.meaning == kept[at].meaning and word.is_borrowed == kept[at].is_borrowed
+    } else {
+      word.is_borrowed
+    }
+  }
+
+  memory = "{opening}, {closing}"
   var held = kept.map(word => as_mended(word))
   for word in take borrowed_words(memory) {
     if not has_word(held, word) { held.push(word) }
   }
 
-  sentence = fill_roles(memory.replace("[", "").replace("]", ""), roles)
+  sentence = fill_roles(memory.replace("[", "").replace("]", ""), cast_roles(kept))
   Wording { text: "{words.capitalised(sentence)}.", words: held }
 }
 
 // Picks a memory, and if he can, one that doesn't repeat a kept word.
 fn recall(memories: [Text], kept: [Word], edit rng: Rng) -> Text {
+  claim memories.has(result)
+
   fresh = memories.filter(memory => not borrowed_words(memory).any(word => has_word(kept, word)))
   rng.choice(fresh) else rng.choice(memories) else panic("he has memories of every kind")
 }
@@ -57,6 +89,8 @@ fn has_word(held: [Word], word: Word) -> Bool {
 }
 
 fn borrowed_words(memory: Str) -> List<Word> {
+  claim every word in result { word.is_borrowed }
+
   var found = List<Word>()
   for piece in memory.split('[') {
     (marked, some(_)) = piece.cut(']') else continue

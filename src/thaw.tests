@@ -1,3 +1,4 @@
+import unicode
 import ./wind
 
 fn weathered(penguin: Penguin, said: Wording, seed: Int) -> Wording {
@@ -40,3 +41,47 @@ test "each marked word in a memory is one that can be kept" {
     expect borrowed_words(memory).size == memory.count("[")
   }
 }
+
+table Stock | typed: Str {
+  person    | "my sister"
+  name      | "with Anna"
+  father    | "pell"
+  creatures | "the dogs"
+  place     | "the sea"
+  town      | "in Leeds"
+  day       | "on Sunday"
+  two_words | "I love"
+  feeling   | "so tired"
+  verb      | "we knit"
+  denial    | "not"
+}
+
+type Piece = stock(Stock) | anything(Text)
+
+// The claims are about a wording's list of words. This checks that its text really says them.
+test "through any number of penguins, a rumour says the words that it has" (
+  seed: Int,
+  pieces: List<Piece>,
+  tellers: List<Penguin>,
+) {
+  said = pieces.map(piece => match piece {
+    :stock(stock) => "{stock.typed}"
+    :anything(text) => text
+  })
+
+  var rng = random.new(seed), wording = words.parse(said.join(" "))
+  for penguin in tellers {
+    scraps = wind.scraps(penguin, wording.words)
+    expect scraps.text.words().count() == scraps.words.size
+    wording = mend(penguin, scraps.words, edit rng)
+    for word in wording.words { expect folded(wording.text).contains(folded(word.spelling)) }
+
+    for word in scraps.words {
+      expect folded(scraps.text).contains(folded(word.spelling))
+      expect not word.is_noun() or folded(wording.text).contains(folded(word.spelling))
+      expect word.is_noun() or folded(wording.text).contains(folded(word.meaning.form))
+    }
+  }
+}
+
+fn folded(text: Str) -> Text { unicode.upper(text) }

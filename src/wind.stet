@@ -1,6 +1,6 @@
 // What the wind does to a memory.
 import ./cast { Penguin }
-import ./words { Word }
+import ./words { Word, Wording }
 
 pub const breath = 3  // This many words can be kept, or said, in the wind.
 
@@ -72,6 +72,20 @@ fn least_dear(penguin: Penguin, heard: [Word], held: [Size]) -> Size {
   }
 
   least
+}
+
+// What's left of something after a turn in the wind.
+pub fn scraps(penguin: Penguin, heard: [Word]) -> Wording {
+  claim result.words == wear(penguin, heard) and is_gasp(result)
+  claim words.are_drawn_from(result.words, heard)
+
+  kept = wear(penguin, heard)
+  Wording { text: gasp(kept), words: kept }
+}
+
+// It says its few words, and nothing else.
+pub spec fn is_gasp(wording: Wording) -> Bool {
+  wording.words.size <= 3 and gasp(wording.words) returns _ and wording.text == gasp(wording.words)
 }
 
 // What he can say of some words in the wind.

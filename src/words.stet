@@ -29,6 +29,14 @@ pub fn Wording.gist(self) -> Str {
   if @unaddressed is some(text) { text } else { @text }
 }
 
+// Apart from those that a penguin supplied, these words were all among the earlier ones.
+pub spec fn are_drawn_from(later: [Word], earlier: [Word]) -> Bool {
+  every word in later {
+    word.is_borrowed
+      or any said in earlier { not said.is_borrowed and said.meaning == word.meaning }
+  }
+}
+
 pub fn Word.is_noun(self) -> Bool { @meaning.kind.is_noun() }
 
 pub fn Word.pronoun(self) -> Pronoun {
