@@ -1,6 +1,9 @@
 // The record of who told what to whom. Every rumour is an entry here.
+import ./cast { Penguin }
 import ./huddle { Father, Turn }
-import ./words { Wording }
+import ./thaw
+import ./wind
+import ./words { Word, Wording }
 
 // `source` is the entry in which the teller heard it. It's none if these are his own words.
 pub data Telling { turn: Turn, teller: Father, hearer: Father, wording: Wording, source: Size? }
@@ -20,7 +23,20 @@ pub type Ledger { pub readonly tellings: List<Telling> = [] }
   }
 
 spec fn leads_to(earlier: Telling, later: Telling) -> Bool {
-  earlier.hearer == later.teller and earlier.turn <= later.turn
+  earlier.hearer == later.teller
+    and earlier.turn <= later.turn
+    and is_retelling(earlier.wording, later.wording)
+}
+
+// It's word for word what was heard, or it has been worn or mended, and has no word that's new
+// unless a penguin supplied it.
+pub spec fn is_retelling(heard: Wording, told: Wording) -> Bool {
+  told == heard
+    or (words.are_drawn_from(told.words, heard.words) and (wind.is_gasp(told) or is_mended(told)))
+}
+
+spec fn is_mended(wording: Wording) -> Bool {
+  any penguin: Penguin, kept: List<Word> { thaw.is_mending(penguin, kept, wording) }
 }
 
 pub fn Ledger.new() -> Ledger { Ledger {} }
@@ -28,6 +44,14 @@ pub fn Ledger.new() -> Ledger { Ledger {} }
 // Records a father's own words to whoever is beside him, and returns the entry.
 pub fn Ledger.say(edit self, teller: Father, turn: Turn, take wording: Wording) -> Size {
   require huddle.neighbour(teller, turn) is not none
+  claim result == (old @tellings).size and @tellings.size == result + 1
+  claim @tellings[result] == Telling {
+    turn,
+    teller,
+    hearer: @tellings[result].hearer,
+    wording: old wording,
+    source: none,
+  }
 
   hearer = huddle.neighbour(teller, turn) else panic("he has a neighbour")
   @tellings.push(Telling { turn, teller, hearer, wording, source: none })
@@ -44,6 +68,10 @@ pub fn Ledger.pass_on(
 ) -> Size {
   require source < @tellings.size and @tellings[source].hearer == teller
   require @tellings[source].turn <= turn and huddle.neighbour(teller, turn) is not none
+  proved require is_retelling(@tellings[source].wording, wording)
+  claim result == (old @tellings).size and @tellings.size == result + 1
+  claim @tellings[result]
+    == Telling { turn, teller, hearer: @tellings[result].hearer, wording: old wording, source }
 
   hearer = huddle.neighbour(teller, turn) else panic("he has a neighbour")
   @tellings.push(Telling { turn, teller, hearer, wording, source })
@@ -60,11 +88,13 @@ pub fn Ledger.trail(self, entry: Size) -> List<Telling> {
   }
 
   claim every at in 1..result.size { leads_to(result[at], result[at - 1]) }
+  claim is_retelling(result[result.size - 1].wording, result[0].wording)
 
   var steps: List<Telling> = [@tellings[entry]], at = entry
   while @tellings[at].source is some(source) {
     decreases at
     invariant steps[0] == @tellings[entry] and steps[steps.size - 1] == @tellings[at]
+    invariant is_retelling(@tellings[at].wording, @tellings[entry].wording)
 
     steps.push(@tellings[source])
     at = source

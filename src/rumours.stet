@@ -10,6 +10,8 @@ const turns_till_fresh = 3  // Any sooner, and another version of a story would 
 
 // Returns the memory that he would most like to tell you, of those you haven't heard in that form.
 fn Game.best_rumour(self, about: [Word]) -> Memory? {
+  claim if result is some(memory) { @storm.mind(@meeting.neighbour).memories.has(memory) }
+
   untold = @storm.mind(@meeting.neighbour).memories.filter(memory => {
     is_just_yours = memory.mends == 0 and @telling(memory).teller == you
     is_recent = @last_heard(memory) is some(turn) and @storm.turn - turn < turns_till_fresh
@@ -40,6 +42,8 @@ fn Game.appeal(self, memory: Memory) -> Int {
 
 // Every rumour that you hear comes through here, and so goes into the ledger.
 fn Game.confide(edit self, memory: Memory) {
+  proved require @storm.mind(@meeting.neighbour).memories.has(memory)
+
   heard_in = @storm.pass_on(@meeting.neighbour, memory)
   @heard.push(Memory { ..memory, heard_in })
   @meeting.rumours_told += 1

@@ -2,7 +2,7 @@
 import random { Rng }
 import ./cast { Penguin }
 import ./huddle { Father, Turn, Warmth, you }
-import ./ledger { Ledger }
+import ./ledger { Ledger, Telling }
 import ./mind { Memory, Mind }
 import ./wind
 import ./words { Wording }
@@ -16,7 +16,26 @@ pub type Storm {
   claim @minds.size == penguins.size
   // Each penguin has had every turn so far, in the weather that the plan gives him.
   claim every at, father in penguins { huddle.follows_plan(father, @minds[at].felt, @turn) }
+  // Nobody remembers a thing that he wasn't told.
+  claim every at, father in penguins {
+    every memory in @minds[at].memories { was_told(@ledger.tellings, father, memory, @turn) }
+  }
   claim every method { keeps_kindness(old self, self) }
+  claim every method { (old @ledger.tellings).is_prefix_of(@ledger.tellings) }
+
+// The ledger has this father being told it by now, and he has it as he heard it or as the weather
+// has left it. If the wind has never touched it, it's word for word what its author said.
+pub spec fn was_told(tellings: [Telling], father: Father, memory: Memory, turn: Turn) -> Bool {
+  if not memory.origin <= memory.heard_in < tellings.size { return false }
+  heard = tellings[memory.heard_in]
+  said = tellings[memory.origin]
+  heard.hearer == father
+    and heard.turn <= turn
+    and ledger.is_retelling(heard.wording, memory.wording)
+    and said.source is none
+    and said.teller == memory.author
+    and (memory.is_worn or memory.mends > 0 or memory.wording == said.wording)
+}
 
 // Each father is still the same penguin, and still has any kind words that he had.
 pub spec fn keeps_kindness(before: Storm, after: Storm) -> Bool {
@@ -69,7 +88,8 @@ fn weather(edit minds: [Mind], turn: Turn, edit rng: Rng) {
   require minds.size == penguins.size
   claim every at, father in penguins {
     was = (old minds)[at]
-    minds[at].felt == was.felt + [huddle.warmth(father, turn)]
+    minds[at].has_weathered(was.memories, huddle.warmth(father, turn))
+      and minds[at].felt == was.felt + [huddle.warmth(father, turn)]
       and minds[at].penguin == was.penguin
       and minds[at].kindness == was.kindness
   }
@@ -110,6 +130,16 @@ pub fn Storm.correct(edit self, story: Size, wording: Wording) {
 
 // A penguin passes on a memory to whoever is beside him. Returns the new entry in the ledger.
 pub fn Storm.pass_on(edit self, teller: Father, memory: Memory) -> Size {
+  proved require teller != you and @mind(teller).memories.has(memory)
+  claim result == (old @ledger.tellings).size and @ledger.tellings.size == result + 1
+  claim @ledger.tellings[result] == Telling {
+    turn: @turn,
+    teller,
+    hearer: @ledger.tellings[result].hearer,
+    wording: memory.wording,
+    source: memory.heard_in,
+  }
+
   heard_in = @ledger.pass_on(teller, memory.heard_in, @turn, memory.wording)
   @deliver(Memory { ..memory, heard_in })
   heard_in
@@ -126,6 +156,9 @@ pub fn Storm.drop_story(edit self, father: Father, story: Size) {
 }
 
 fn Storm.deliver(edit self, take memory: Memory) {
+  proved require memory.heard_in < @ledger.tellings.size
+  proved require was_told(@ledger.tellings, @ledger.tellings[memory.heard_in].hearer, memory, @turn)
+
   hearer = @ledger.tellings[memory.heard_in].hearer
   warmth = @warmth(hearer)
   if hearer != you { @minds[index_of(hearer)].hear(memory, warmth) }
@@ -161,6 +194,8 @@ fn Storm.let_slip(edit self, teller: Father) {
 
 // He passes on what he's fondest of. You are new to the huddle, so your words are better gossip.
 fn Storm.choose_rumour(edit self, teller: Father, hearer: Father) -> Memory? {
+  claim if result is some(memory) { @mind(teller).memories.has(memory) }
+
   var best: Size? = none, best_appeal = -1
   for at in 0..@mind(teller).memories.size {
     whim = @rng.below(6)
