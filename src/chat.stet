@@ -24,8 +24,10 @@ fn Game.greet(edit self) {
 }
 
 fn Game.hear_remark(edit self, remark: Wording, is_question: Bool = false) {
+  claim before Ledger.say(_, teller, _, wording) { teller == you and wording == remark }
+
   if @meeting.is_on_rumour and @is_denial(remark) { return @hear_correction(remark) }
-  if not remark.words.is_empty() { _ = @storm.say(you, remark) }
+  if not remark.words.is_empty() { @storm.say(remark) }
   kept = wind.wear(@penguin(), remark.words)
   if @warmth() is :wind { return @gasp_back(kept) }
 

@@ -27,12 +27,13 @@ fn Game.share_worry(edit self) {
 fn Game.hear_comfort(edit self, said: Wording) {
   claim @storm.mind(@meeting.neighbour).kindness
     == ((old @storm).mind(@meeting.neighbour).kindness else as_kindness(said.text))
+  claim before Ledger.say(_, teller, _, wording) { teller == you and wording == said }
 
   kind_words = if said.text.is_empty() { "There, there." } else { said.text[..] }
   @storm.comfort(@meeting.neighbour, kind_words)
 
   // If there's news in it too, as in "I'm sorry, my dog died as well", he passes that on.
-  if said.names_something_of_yours() { _ = @storm.say(you, said) }
+  if said.names_something_of_yours() { @storm.say(said) }
   if said.text.is_empty() { @narrate("You lean against him, and say, \"{kind_words}\"") }
 
   worry = @worry()

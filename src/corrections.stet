@@ -12,6 +12,8 @@ fn Game.hear_doubt(edit self, said: Wording) {
 }
 
 fn Game.hear_correction(edit self, said: Wording) {
+  claim before Ledger.say(_, teller, _, wording) { teller == you and wording == said }
+
   rumour = @told_about(said.words) else @last_told() else return @hear_remark(said)
   if not said.words.is_empty() { return @accept_correction(rumour.story, said) }
 
@@ -22,6 +24,8 @@ fn Game.hear_correction(edit self, said: Wording) {
 // Your version replaces his, and chases the old one round the huddle. If you have none to give, he
 // drops the story.
 fn Game.accept_correction(edit self, story: Size, said: Wording) {
+  claim before Ledger.say(_, teller, _, wording) { teller == you and wording == said }
+
   @meeting.disputed = none
   @meeting.is_on_rumour = false
   if said.words.is_empty() {

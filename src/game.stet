@@ -3,7 +3,7 @@ import random { Rng }
 import ./cast { Penguin }
 import ./huddle { Father, Turn, Warmth, you }
 import ./intent { SmallTalk }
-import ./ledger { Telling }
+import ./ledger { Ledger, Telling }
 import ./mind { Memory, Mind }
 import ./phrase
 import ./scenery
@@ -93,6 +93,17 @@ pub fn Game.take_lines(edit self) -> List<Line> {
 pub fn Game.respond(edit self, typed: Str) {
   require not @is_over()
 
+  // Whatever goes into the ledger as your own words, or is kept as your kindness, is this line.
+  claim before Ledger.say(_, teller, _, wording) {
+    teller != you
+      or (old @stage is :storm and wording == intent.said_to((old self).penguin(), typed).1)
+  }
+
+  claim before Mind.be_comforted(_, kind_words) {
+    (meant, said) = intent.said_to((old self).penguin(), typed)
+    meant is :comfort and kind_words == as_kindness(said.text)
+  }
+
   // If he takes it as comfort, and it's the first that you've given him, he keeps your words.
   claim if old @stage is :storm
       and intent.said_to((old self).penguin(), typed) returns (:comfort, said) {
@@ -165,6 +176,7 @@ fn Game.show_help(edit self) {
 
 fn Game.shuffle(edit self) {
   proved require @stage is :storm
+  claim before Ledger.say(_, teller, _, _) { teller != you }
   claim moves_on(old self, self)
   claim if @stage is :storm {
     brings_up_kindness(old self, self)

@@ -104,6 +104,16 @@ pub fn said_to(father: Penguin, typed: Str) -> (Intent, Wording) {
   claim typed.ends_with(result.1.text)
   claim typed.has('/') or result.1.text == typed
 
+  // Nothing is cut off unless it's a command, with or without his name before it.
+  claim result.1.text == typed
+    or typed.starts_with("/")
+    or words.without_name(typed, father).starts_with("/")
+
+  // The words that he hears are read from that text.
+  claim result.1.gist() == result.1.text
+    or result.1.gist() == words.without_name(result.1.text, father)
+  claim result.1.words == words.parse(result.1.gist()).words
+
   line = words.without_name(typed, father)
   if line == typed { return (of(typed), words.parse(spoken(typed))) }
   if typed.starts_with("/") { return command_to(father, typed) }

@@ -5,7 +5,18 @@ import cli
 import io
 import unix { Terminal }
 import ./game { Game }
+import ./ledger
+import ./mind
 import ./screen
+import ./storm
+
+// Words only become yours by way of `respond`, and it's only given the line that was just read.
+claim never uses ledger.Ledger.say except [Game.respond, storm.Storm.let_slip]
+claim never uses mind.Mind.be_comforted except [Game.respond]
+claim before Game.respond(_, typed) { last screen.clean returned line and line == typed }
+
+// There's one game, so nothing that it has kept is lost by starting again.
+claim before Game.new(_) { Game.new never called }
 
 const widest = 88  // Longer lines are hard to read.
 

@@ -20,6 +20,12 @@ pub type Storm {
   claim every at, father in penguins {
     every memory in @minds[at].memories { was_told(@ledger.tellings, father, memory, @turn) }
   }
+  // All that a penguin says of his own is his slip.
+  claim every telling in @ledger.tellings {
+    if telling.source is none and telling.teller != you {
+      is_slip(@minds[index_of(telling.teller)].penguin, telling.wording)
+    }
+  }
   claim every method { keeps_kindness(old self, self) }
   claim every method { (old @ledger.tellings).is_prefix_of(@ledger.tellings) }
 
@@ -35,6 +41,13 @@ pub spec fn was_told(tellings: [Telling], father: Father, memory: Memory, turn: 
     and said.source is none
     and said.teller == memory.author
     and (memory.is_worn or memory.mends > 0 or memory.wording == said.wording)
+}
+
+// It's whole, or as the wind leaves it.
+spec fn is_slip(penguin: Penguin, wording: Wording) -> Bool {
+  opaque
+  words.parse(cast.slip(penguin)) returns _
+    and ledger.is_retelling(words.parse(cast.slip(penguin)), wording)
 }
 
 // Each father is still the same penguin, and still has any kind words that he had.
@@ -77,6 +90,7 @@ pub fn Storm.is_last_turn(self) -> Bool { @turn == huddle.turns - 1 }
 
 pub fn Storm.shuffle(edit self) {
   require not @is_last_turn()
+  claim before Ledger.say(_, teller, _, _) { teller != you }
   claim @turn == old @turn + 1
 
   @turn += 1
@@ -111,13 +125,15 @@ pub fn Storm.clear(edit self) {
   for edit each in @minds { each.thaw(edit @rng) }
 }
 
-// A father says something of his own to the penguin beside him. Returns the new story.
-pub fn Storm.say(edit self, teller: Father, wording: Wording) -> Size {
+// You say something to the penguin beside you.
+pub fn Storm.say(edit self, wording: Wording) { @begin_story(you, wording) }
+
+fn Storm.begin_story(edit self, teller: Father, wording: Wording) {
   require not wording.words.is_empty()
+  proved require teller == you or is_slip(@mind(teller).penguin, wording)
 
   story = @ledger.say(teller, @turn, wording)
   @deliver(Memory { story, origin: story, author: teller, heard_in: story, wording })
-  story
 }
 
 // You give the penguin beside you a new version of a story, in your own words.
@@ -185,11 +201,13 @@ fn Storm.gossip(edit self) {
 
 // Each penguin lets slip one thing of his own, to the first penguin that he stands beside.
 fn Storm.let_slip(edit self, teller: Father) {
+  claim before Ledger.say(_, speaker, _, _) { speaker != you }
+
   if @ledger.tellings.any(telling => telling.teller == teller and telling.source is none) { return }
   penguin = @mind(teller).penguin
   var wording = words.parse(cast.slip(penguin))
   if @warmth(teller) is :wind { wording = wind.scraps(penguin, wording.words) }
-  _ = @say(teller, wording)
+  @begin_story(teller, wording)
 }
 
 // He passes on what he's fondest of. You are new to the huddle, so your words are better gossip.

@@ -5,7 +5,7 @@ fn play(seed: Int, look: fn(Storm)) -> Storm {
   var storm = Storm(seed)
   loop {
     if huddle.neighbour(you, storm.turn) is not none {
-      _ = storm.say(you, words.parse(remarks[storm.turn % remarks.size]))
+      storm.say(words.parse(remarks[storm.turn % remarks.size]))
     }
 
     look(storm)
