@@ -27,7 +27,9 @@ fn Game.share_worry(edit self) {
 fn Game.hear_comfort(edit self, said: Wording) {
   claim @storm.mind(@meeting.neighbour).kindness
     == ((old @storm).mind(@meeting.neighbour).kindness else as_kindness(said.text))
-  claim before Ledger.say(_, teller, _, wording) { teller == you and wording == said }
+  claim before Ledger.say(_, teller, _, wording) {
+    teller == you and wording == said and said.names_something_of_yours()
+  }
 
   kind_words = if said.text.is_empty() { "There, there." } else { said.text[..] }
   @storm.comfort(@meeting.neighbour, kind_words)

@@ -93,15 +93,22 @@ pub fn Game.take_lines(edit self) -> List<Line> {
 pub fn Game.respond(edit self, typed: Str) {
   require not @is_over()
 
-  // Whatever goes into the ledger as your own words, or is kept as your kindness, is this line.
+  // Whatever goes into the ledger as your own words is this line.
   claim before Ledger.say(_, teller, _, wording) {
     teller != you
       or (old @stage is :storm and wording == intent.said_to((old self).penguin(), typed).1)
   }
 
+  // So is whatever is kept as your kindness.
   claim before Mind.be_comforted(_, kind_words) {
     (meant, said) = intent.said_to((old self).penguin(), typed)
     meant is :comfort and kind_words == as_kindness(said.text)
+  }
+
+  // Comfort only goes into the ledger if it names something of yours.
+  claim before Ledger.say(_, teller, _, _) {
+    (meant, said) = intent.said_to((old self).penguin(), typed)
+    teller != you or meant is not :comfort or said.names_something_of_yours()
   }
 
   // If he takes it as comfort, and it's the first that you've given him, he keeps your words.

@@ -107,6 +107,12 @@ fn clauses(text: Str) -> List<List<Token>> {
 // Whether it names something after "my" or "our", as "my poor old dog" does and "my poor dear"
 // doesn't. A word's article can't say, since a "dad" is somebody's with or without a "my".
 pub fn Wording.names_something_of_yours(self) -> Bool {
+  claim if result {
+    any tokens in clauses(@gist()) {
+      any this in tokens { this.lower is "my" | "our" }
+    }
+  }
+
   for tokens in clauses(@gist()) {
     var is_after_my = false
     for this in tokens {
