@@ -57,6 +57,7 @@ fn Game.clear_up(edit self) {
 }
 
 fn Game.show_murmur(edit self, father: Father, speaks_of_you: Bool) {
+  proved require @storm.is_last_turn()
   claim identical(@storm, old @storm)
   claim speech_in(lines_since(old self, self)) is [line] and is_murmur(@storm.mind(father), line)
 

@@ -56,6 +56,8 @@ pub type Game {
   claim @stage is :storm or @storm.is_last_turn()
   // What has happened stays there until it's shown.
   claim every method except [take_lines] { (old @lines).is_prefix_of(@lines) }
+  // Nothing is said to you in the wind without `speak` counting its words.
+  claim every method { is_short_of_breath(old self, self) }
   // Nothing that you type, and nothing that the storm does, takes a kindness from anyone.
   claim every method { storm.keeps_kindness(old @storm, @storm) }
 

@@ -17,10 +17,18 @@ pub type Ledger { pub readonly tellings: List<Telling> = [] }
   claim every at, telling in @tellings {
     if telling.source is some(source) { source < at and leads_to(@tellings[source], telling) }
   }
+  // In the wind a penguin only gasps, three words at most.
+  claim every telling in @tellings {
+    has_breath_for(telling.teller, telling.turn, telling.wording)
+  }
   // The past is never rewritten.
   claim every method {
     @tellings.size >= (old @tellings).size and @tellings[..(old @tellings).size] == old @tellings
   }
+
+spec fn has_breath_for(teller: Father, turn: Turn, wording: Wording) -> Bool {
+  teller == huddle.you or huddle.warmth(teller, turn) is not :wind or wind.is_gasp(wording)
+}
 
 spec fn leads_to(earlier: Telling, later: Telling) -> Bool {
   earlier.hearer == later.teller
@@ -44,6 +52,7 @@ pub fn Ledger.new() -> Ledger { Ledger {} }
 // Records a father's own words to whoever is beside him, and returns the entry.
 pub fn Ledger.say(edit self, teller: Father, turn: Turn, take wording: Wording) -> Size {
   require huddle.neighbour(teller, turn) is not none
+  proved require has_breath_for(teller, turn, wording)
   claim result == (old @tellings).size and @tellings.size == result + 1
   claim @tellings[result] == Telling {
     turn,
@@ -69,6 +78,7 @@ pub fn Ledger.pass_on(
   require source < @tellings.size and @tellings[source].hearer == teller
   require @tellings[source].turn <= turn and huddle.neighbour(teller, turn) is not none
   proved require is_retelling(@tellings[source].wording, wording)
+  proved require has_breath_for(teller, turn, wording)
   claim result == (old @tellings).size and @tellings.size == result + 1
   claim @tellings[result]
     == Telling { turn, teller, hearer: @tellings[result].hearer, wording: old wording, source }

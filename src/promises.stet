@@ -32,6 +32,15 @@ spec fn shows_turn(lines: [Line], turn: Turn) -> Bool {
   }
 }
 
+// If this is all one turn in the wind, no speech in it has more than three words.
+spec fn is_short_of_breath(before: Game, after: Game) -> Bool {
+  turn = after.storm.turn
+  if turn != before.storm.turn or huddle.warmth(you, turn) is not :wind { return true }
+  every at in before.lines.size..after.lines.size {
+    if after.lines[at] is :speech(_, text) { text.word_list().size <= 3 }
+  }
+}
+
 // A bare /comfort has no words of its own.
 spec fn as_kindness(text: Str) -> Str {
   if text.is_empty() { "There, there." } else { text }

@@ -12,10 +12,19 @@ pub type Storm {
   pub readonly ledger: Ledger = Ledger(),
   minds: List<Mind>,
   rng: Rng,
+  pub readonly has_cleared: ProofOnly<Bool> = proof_only(false),
 }
   claim @minds.size == penguins.size
   // Each penguin has had every turn so far, in the weather that the plan gives him.
   claim every at, father in penguins { huddle.follows_plan(father, @minds[at].felt, @turn) }
+  // Until it clears, a penguin's memories are all worn while he's in the wind, and only then.
+  claim not @has_cleared or @turn == huddle.turns - 1
+  claim every at, father in penguins {
+    every memory in @minds[at].memories {
+      memory.is_worn == (not @has_cleared and huddle.warmth(father, @turn) is :wind)
+        and (not memory.is_worn or wind.is_gasp(memory.wording))
+    }
+  }
   // Nobody remembers a thing that he wasn't told.
   claim every at, father in penguins {
     every memory in @minds[at].memories { was_told(@ledger.tellings, father, memory, @turn) }
@@ -86,6 +95,11 @@ pub fn Storm.mind(self, father: Father) -> read Mind { @minds[index_of(father)] 
 
 pub fn Storm.warmth(self, father: Father) -> Warmth { huddle.warmth(father, @turn) }
 
+// Once the wind has stopped, those who were in it have nothing more to pass on.
+pub spec fn Storm.can_talk(self, father: Father) -> Bool {
+  not @has_cleared or huddle.warmth(father, @turn) is not :wind
+}
+
 pub fn Storm.is_last_turn(self) -> Bool { @turn == huddle.turns - 1 }
 
 pub fn Storm.shuffle(edit self) {
@@ -122,6 +136,7 @@ pub fn Storm.clear(edit self) {
     every memory in @mind(father).memories { not memory.is_worn }
   }
 
+  @has_cleared = proof_only(true)
   for edit each in @minds { each.thaw(edit @rng) }
 }
 
@@ -131,6 +146,8 @@ pub fn Storm.say(edit self, wording: Wording) { @begin_story(you, wording) }
 fn Storm.begin_story(edit self, teller: Father, wording: Wording) {
   require not wording.words.is_empty()
   proved require teller == you or is_slip(@mind(teller).penguin, wording)
+  proved require teller == you or @warmth(teller) is not :wind or wind.is_gasp(wording)
+  proved require @can_talk(teller)
 
   story = @ledger.say(teller, @turn, wording)
   @deliver(Memory { story, origin: story, author: teller, heard_in: story, wording })
@@ -147,6 +164,7 @@ pub fn Storm.correct(edit self, story: Size, wording: Wording) {
 // A penguin passes on a memory to whoever is beside him. Returns the new entry in the ledger.
 pub fn Storm.pass_on(edit self, teller: Father, memory: Memory) -> Size {
   proved require teller != you and @mind(teller).memories.has(memory)
+  proved require @can_talk(teller)
   claim result == (old @ledger.tellings).size and @ledger.tellings.size == result + 1
   claim @ledger.tellings[result] == Telling {
     turn: @turn,
@@ -174,6 +192,9 @@ pub fn Storm.drop_story(edit self, father: Father, story: Size) {
 fn Storm.deliver(edit self, take memory: Memory) {
   proved require memory.heard_in < @ledger.tellings.size
   proved require was_told(@ledger.tellings, @ledger.tellings[memory.heard_in].hearer, memory, @turn)
+  proved require @can_talk(@ledger.tellings[memory.heard_in].hearer)
+  proved require not memory.is_worn
+    or (@warmth(@ledger.tellings[memory.heard_in].hearer) is :wind and wind.is_gasp(memory.wording))
 
   hearer = @ledger.tellings[memory.heard_in].hearer
   warmth = @warmth(hearer)
@@ -188,6 +209,8 @@ table rumours_per_turn(warmth: Warmth) -> Int {
 
 // Every pair that you're not in talks among themselves.
 fn Storm.gossip(edit self) {
+  proved require not @has_cleared
+
   for teller in penguins {
     hearer = huddle.neighbour(teller, @turn) else continue
     if hearer == you { continue }
@@ -201,6 +224,7 @@ fn Storm.gossip(edit self) {
 
 // Each penguin lets slip one thing of his own, to the first penguin that he stands beside.
 fn Storm.let_slip(edit self, teller: Father) {
+  proved require not @has_cleared
   claim before Ledger.say(_, speaker, _, _) { speaker != you }
 
   if @ledger.tellings.any(telling => telling.teller == teller and telling.source is none) { return }
