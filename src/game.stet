@@ -54,6 +54,10 @@ pub type Game {
   claim if huddle.neighbour(you, @storm.turn) is some(father) { @meeting.neighbour == father }
   // However you play, the storm lasts until everyone has had all his turns.
   claim @stage is :storm or @storm.is_last_turn()
+  // The rumours that you can ask about, or correct, are ones that the ledger has you being told.
+  claim every rumour in @heard {
+    storm.was_told(@storm.ledger.tellings, you, rumour, @storm.turn)
+  }
   // What has happened stays there until it's shown.
   claim every method except [take_lines] { (old @lines).is_prefix_of(@lines) }
   // Nothing is said to you in the wind without `speak` counting its words.

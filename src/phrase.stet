@@ -29,6 +29,14 @@ pub fn quote(template: Str, said: Str) -> Text {
   line
 }
 
+pub fn lead_up(lead: Str, said: Str) -> Text {
+  claim result.contains(said)
+
+  line = "{lead} {said}"
+  prove appears_at(line.bytes, said.bytes, lead.size + 1)
+  line
+}
+
 // `owner` is a word such as "your" or "somebody's".
 pub fn noun(word: Word, owner: Str) -> Text {
   match word.article {

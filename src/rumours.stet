@@ -42,9 +42,17 @@ fn Game.appeal(self, memory: Memory) -> Int {
 
 // Every rumour that you hear comes through here, and so goes into the ledger.
 fn Game.confide(edit self, memory: Memory) {
+  require huddle.neighbour(you, @storm.turn) is not none
   proved require @storm.mind(@meeting.neighbour).memories.has(memory)
+  claim @storm.ledger.tellings.last() is some(entry)
+    and @storm.ledger.tellings.size == (old @storm.ledger.tellings).size + 1
+    and entry.teller == @meeting.neighbour
+    and entry.hearer == you
+    and entry.wording == memory.wording
+  claim @lines.last() is some(:speech(_, line)) and line.contains(memory.wording.text)
 
   heard_in = @storm.pass_on(@meeting.neighbour, memory)
+  prove @storm.ledger.tellings[heard_in].hearer == you
   @heard.push(Memory { ..memory, heard_in })
   @meeting.rumours_told += 1
   @meeting.is_on_rumour = true
@@ -54,9 +62,8 @@ fn Game.confide(edit self, memory: Memory) {
     @speak(text)
   } else if memory.mends == 0 {
     news = if memory.is_correction() { "There's a correction going round. " } else { "" }
-    @speak(
-      "{news}Somebody has been saying, \"{phrase.with_stop(text)}\" I have that word for word, so far."
-    )
+    template = "{news}Somebody has been saying, \"<words>\" I have that word for word, so far."
+    @speak(phrase.quote(template, text))
   } else if @is_thawing() and @meeting.rumours_told == 1 {
     // The words that he kept come first, and any after the first may be ones that he has just
     // added.
@@ -67,7 +74,7 @@ fn Game.confide(edit self, memory: Memory) {
     @speak("I had something to tell you. {words.capitalised(scraps)}... wait, it's coming back.")
     @speak(text)
   } else {
-    @speak("{@pick(@voice().confides)} {text}")
+    @speak(phrase.lead_up(@pick(@voice().confides), text))
   }
 }
 
