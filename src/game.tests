@@ -532,3 +532,98 @@ test "he isn't something of yours" {
   comfort = each("Don't worry, my Wick", "There, there, my brave Wick")
   expect not storm_after([comfort]).contains("How your words got there")
 }
+
+// It's proved that `confide` puts a rumour in the ledger. This looks for one told some other way.
+test "every mended rumour that you're shown is in the ledger" (seed: Int, moves: List<Move>) {
+  set_time_limit(120s)
+  var game = Game(seed), at = 0
+  script = moves + [Move.sister]
+  while not game.storm.is_last_turn() {
+    shown = speeches(game.reply(script[at % script.size].typed)).join("\n")
+    at += 1
+    for father in storm.penguins {
+      for memory in game.storm.mind(father).memories {
+        text = memory.wording.text
+        if memory.mends == 0 or memory.is_worn or not shown.contains(text) { continue }
+        expect game.heard.any(rumour => {
+          game.storm.ledger.trail(rumour.heard_in).any(step => step.wording.text == text)
+        })
+      }
+    }
+  }
+}
+
+test "his account of a rumour names its tellers in order, and says where and when" (
+  seed: Int,
+  turn: Turn,
+) {
+  var game = Game(seed)
+  game.respond("I miss my sister's kitchen")
+  game.skip_to(turn)
+  game.respond("Any news?")
+  rumour = game.last_told() else return
+  [account] = speeches(game.reply("/who")) else panic("he gives one answer")
+
+  // These come from following the ledger by hand, and not from `trail`.
+  tellings = game.storm.ledger.tellings
+  told = tellings[tellings[rumour.heard_in].source else panic("he was told it")]
+  teller = if told.teller == you { "you" } else { game.storm.mind(told.teller).penguin.title }
+  if game.warmth() is :wind {
+    expect account.lower_ascii() == "{teller.lower_ascii()}. told. me."
+    return
+  }
+
+  place = ["out in the wind", "on the shoulder", "in the middle"][
+    Int(huddle.warmth(told.hearer, told.turn))
+  ]
+  expect account.starts_with(if teller == "you" { "Why, you did" } else { "{teller} told me" })
+  expect account.contains(", {place}, {game.storm.turn - told.turn} shuffle")
+  expect teller == "you" or account.contains("What he said was, \"{told.wording.text}")
+
+  var earlier = List<Text>(), step = told
+  while step.source is some(source) {
+    step = tellings[source]
+    earlier.push(if step.teller == game.meeting.neighbour { "me" } else { game.name(step.teller) })
+  }
+
+  expect account.split_text("had it from ")[1..].map(rest => words.split(rest)[0]) == earlier
+}
+
+test "comfort all eight, and three murmur it, each in different words" {
+  var game = Game(each(0..4))
+  is_same = each(true, false)
+  while game.stage is :storm {
+    game.respond(
+      if is_same {
+        "Hush, {game.penguin().title}, I'm here"
+      } else {
+        "Hush, I'm here, {game.storm.turn}"
+      }
+    )
+    if game.storm.is_last_turn() { break }
+    game.respond("/shuffle")
+  }
+
+  murmurs = speeches(game.reply("/quit"))
+  expect murmurs.size == 8
+  expect murmurs.count(text => text.starts_with("Hush")) == if is_same { 1 } else { 3 }
+}
+
+test "no kind of small talk is passed on" {
+  var game = Game(1)
+  if each(true, false) { game.skip_to(4) }
+  typed = each("Hello", "Goodbye", "Thanks", "Shut up", "Where are we?", "Who are you?", "Wow")
+  expect not speeches(game.reply(typed)).is_empty()
+  expect game.storm.ledger.tellings.all(telling => telling.teller != you)
+}
+
+test "a version that you've told him to drop never comes back to him" {
+  var game = game_with_rumour(each(0..10))
+  father = game.meeting.neighbour
+  story = game.heard[game.heard.size - 1].story
+  for typed in ["No", ""] { game.respond(typed) }
+  while game.stage is :storm {
+    expect game.storm.mind(father).memory_of(story) is none
+    game.respond("/shuffle")
+  }
+}

@@ -171,3 +171,13 @@ test "a memory is whole until the wind, worn in it, and mended after" {
   mind.weather(:middle, edit rng)
   expect mind.memories == [mended]
 }
+
+test "with nothing remembered he murmurs his own thought, and otherwise never" {
+  var mind = Mind(:osk)
+  expect mind.murmur(true, []) == :own_thought
+
+  // Even a story that another father has already murmured will do.
+  memory = Memory { story: 0, origin: 0, author: you, heard_in: 0, wording: words.parse("Soup") }
+  mind.hear(memory, :middle)
+  expect mind.murmur(true, [0]) == :rumour(memory)
+}

@@ -55,3 +55,9 @@ test "your first words get round most of the huddle, and are mended more than on
   mends = penguins.filter_map(father => storm.mind(father).memory_of(story)?.mends)
   expect mends.size >= 5 and mends.any(count => count >= 2)
 }
+
+test "each penguin lets slip one thing of his own, once" (seed: Int) {
+  storm = play(seed, _ => {})
+  slips = storm.ledger.tellings.filter(telling => telling.source is none and telling.teller != you)
+  expect slips.map(telling => telling.teller).sorted() == penguins
+}

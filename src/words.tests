@@ -95,3 +95,14 @@ test "a wording that names something of yours has a word to pass on" (text: Text
   said = parse("my {text}")
   expect not said.names_something_of_yours() or not said.words.is_empty()
 }
+
+// Every claim about a rumour's words rests on this.
+test "each word that's picked out was typed, and is a single word" (pieces: List<Text>) {
+  text = pieces.join(" ")
+  for word in parse(text).words {
+    expect word.spelling.words().count() == 1 and not word.is_borrowed
+    expect caseless(text.replace("’", "'")).contains(caseless(word.spelling))
+  }
+}
+
+fn caseless(text: Str) -> Text { unicode.upper(unicode.lower(text)) }
