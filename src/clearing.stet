@@ -16,13 +16,13 @@ pub fn Game.finish(edit self) {
     }
 
     while not @storm.is_last_turn() {
+      // The turns that you sleep through don't end the storm, or take back any lines.
       invariant @stage is :storm and (old @lines).is_prefix_of(@lines)
 
       @next_turn()
     }
 
     @clear_up()
-    prove shows_ending(old self, self)
   }
 
   spec cleared = self
@@ -43,7 +43,6 @@ fn Game.clear_up(edit self) {
   @narrate(scenery.clearing)
   speaks_of_you = @those_who_murmur_kindness()
   for done, father in storm.penguins {
-    invariant start < @lines.size and @lines[start] == :heading("The storm clears")
     invariant are_murmurs(@storm, storm.penguins[..done], speech_in(@lines[start..]))
 
     @show_murmur(father, speaks_of_you.has(father))

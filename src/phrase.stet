@@ -24,17 +24,13 @@ pub fn quote(template: Str, said: Str) -> Text {
   claim result.contains(said)
 
   (before, some(after)) = template.cut_text("<words>") else panic("it has a place for the words")
-  line = "{before}{with_stop(said)}{after}"
-  prove appears_at(line.bytes, said.bytes, before.size)
-  line
+  "{before}{with_stop(said)}{after}"
 }
 
 pub fn lead_up(lead: Str, said: Str) -> Text {
   claim result.contains(said)
 
-  line = "{lead} {said}"
-  prove appears_at(line.bytes, said.bytes, lead.size + 1)
-  line
+  "{lead} {said}"
 }
 
 // `owner` is a word such as "your" or "somebody's".

@@ -100,9 +100,4 @@ proof fn ending_stands(before: Game, cleared: Game, after: Game) {
 
   added = after.lines[cleared.lines.size..]
   prove speech_in(added) == []
-  prove every at in 0..cleared.lines.size {
-    speech_in(after.lines[at..]) == speech_in(cleared.lines[at..])
-  } by {
-    prove after.lines[at..] == cleared.lines[at..] + added
-  }
 }

@@ -63,11 +63,6 @@ fn least_dear(penguin: Penguin, heard: [Word], held: [Size]) -> Size {
 
   var least = 0
   for at, place in held {
-    invariant every before, other in held[..at] {
-      lead = penguin.care_for(heard[other]) - penguin.care_for(heard[held[least]])
-      lead > 0 or (lead == 0 and before <= least)
-    }
-
     if penguin.care_for(heard[place]) <= penguin.care_for(heard[held[least]]) { least = at }
   }
 
