@@ -55,8 +55,11 @@ pub spec fn was_told(tellings: [Telling], father: Father, memory: Memory, turn: 
 // It's whole, or as the wind leaves it.
 spec fn is_slip(penguin: Penguin, wording: Wording) -> Bool {
   opaque
-  words.parse(cast.slip(penguin)) returns _
-    and ledger.is_retelling(words.parse(cast.slip(penguin)), wording)
+  if not words.parse(cast.slip(penguin)) returns _ { return false }
+  whole = words.parse(cast.slip(penguin))
+  wording == whole
+    or (wind.scraps(penguin, whole.words) returns _
+      and wording == wind.scraps(penguin, whole.words))
 }
 
 // Each father is still the same penguin, and still has any kind words that he had.
