@@ -40,29 +40,46 @@ The penguins go by phrases and a small English vocabulary, and guess at the rest
 sometimes take you the wrong way, and the commands are there for when it matters.
 
 ## What's proved, and what's tested
+The proofs run from the line that the game is given to the lines that it hands back. Cleaning up
+what you type, guessing what you mean, picking out its telling words and printing are only tested,
+partly by reading back the transcripts of generated games. So is that the game never crashes.
+
 - **Rumours.** It's proved that each entry in the ledger of tellings traces back, through fathers
-  who stood side by side and in the order of time, to somebody's own words. That a teller had been
-  told what he passes on is checked on every call. That each rumour you're shown is in the ledger,
-  and that its words are ones that were said or that a penguin added as he thawed, is only tested.
-- **Fair turns.** It's proved that the plan of the huddle gives everyone, including you, eight turns
-  in the middle and six in the wind, never more than three running, and a place of his own. That
-  the game goes through every turn of the plan is only tested.
-- **Comfort.** It's proved that a comforted penguin keeps your first kind words, whatever he hears
-  and whatever the weather. Recognising comfort, his bringing it up, and which comfort is passed on
-  are only tested.
-- **Names.** It's proved that reading past a father's name leaves the text to be quoted as you typed
-  it: the whole line if it has no "/", and otherwise no more than a beginning is cut off. That this
-  text is what gets printed, that his name changes nothing else, and how the other fathers are
-  spoken of, are only tested, partly by generated games.
-- **The wind.** It's proved that wearing a memory down leaves one to three of its telling words, and
-  loses none that he cares more about than one he keeps. Finding those words, how much he cares for
-  each, and mending are only tested. That he says three words at most in the wind is checked on
-  every line that he says to you, and tested for what he says to the others.
-- **The ending.** It's proved that the rumour or kindness that a penguin chooses for his egg is one
-  that he holds. That each of them then murmurs it is only tested.
+  who stood side by side and in the order of time, to a line that you typed or to a penguin's own
+  slip. A penguin only passes on what he holds, and only holds what he was told. It goes on word
+  for word, or worn, or mended, and any telling word in it that wasn't first said is marked as one
+  that a penguin supplied. When he confides a rumour to you, his line has the ledger's text in it.
+  That no rumour reaches you any other way, that your remarks do get round, and his account of who
+  told him are only tested.
+- **Fair turns.** It's proved that the plan gives everyone, including you, eight turns in the middle
+  and six in the wind, never more than three running, and a place of his own. It's proved that the
+  game puts each penguin through the weather of every turn, and can't end before the last. Unless
+  you sleep you're shown every turn, and one beside a father lasts three remarks or until
+  `/shuffle`, with more time only while he waits for your version of a rumour.
+- **Comfort.** It's proved that a father keeps your first line that he takes as comfort, whatever
+  happens afterwards, and that whenever you come beside him again he quotes it, or in the wind says
+  "You. Were. Kind." It's proved that comfort starts no rumour unless "my" or "our" is among the
+  words that he reads in it. Recognising comfort, that it's kept by him alone, and which comfort
+  with a "my" is passed on are only tested.
+- **Names.** It's proved that what's kept as your words or your kindness is the line as you typed
+  it, except that a command loses its beginning, and one with no words comforts him with "There,
+  there." That just the command is cut off, that your words are quoted rightly in a trail, that his
+  name changes nothing else, and how the other fathers are spoken of, are only tested.
+- **The wind.** It's proved that it spares one word or two, takes one of three, and leaves three of
+  any more. They're the ones that he cares most about, the earlier in a tie, each once and in the
+  order that he heard them. His memories are all worn in the wind and none is out of it, and each
+  is mended from two memories of his own, with all the kept words still among its telling words.
+  How much he cares for each, and that the sentence really says them, are only tested.
+- **Three words.** It's proved that a penguin in the wind tells another a gasp of three telling
+  words at most. That each is printed as a single word is only tested. What he says to you there is
+  checked on every line, and the game would stop at a fourth word.
+- **The ending.** It's proved that, whether you stay awake or not, the storm's clearing is followed
+  by exactly one murmur from each father, and nobody speaks after that. It's your kindness to him
+  or a rumour that he holds, or his own slip if he holds none. Who murmurs which is only tested.
 
 ## Where things are
 All in src/: `huddle` says who stands where, `words`, `names` and `lexicon` read a remark, `wind`
 wears it down and `thaw` mends it. `mind`, `ledger` and `storm` carry the rumours about. `game` and
 its parts are the conversation, and `intent` guesses what you mean. The penguins are written in
-`cast`, `voices`, `pasts` and `worries`, which give away their secrets.
+`cast`, `voices`, `pasts` and `worries`, which give away their secrets. The main claims are below
+the types `Ledger`, `Storm` and `Game` and on `Game.respond`, whose terms are in `promises`.
