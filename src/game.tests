@@ -627,3 +627,31 @@ test "a version that you've told him to drop never comes back to him" {
     game.respond("/shuffle")
   }
 }
+
+fn Game.has_passed_on(self, typed: Str) -> Bool {
+  @storm.ledger.tellings.any(telling => telling.teller == you and telling.wording.text == typed)
+}
+
+test "small talk or a question isn't taken for the version that he asked for" {
+  var game = game_with_rumour(69)
+  rumour = game.last_told() else panic("he has told you one")
+  typed = each("How is your egg?", "Shut up", "What do you think of Pell?", "Where's your brother")
+  for line in ["No", typed] { game.respond(line) }
+  expect game.his_version(rumour.story) == rumour.wording.text
+}
+
+test "a question about his worry or another father isn't passed on from the wind" {
+  var game = Game(69)
+  game.skip_to(4)
+  typed = each("What do you think of Pell?", "Were you scared?")
+  game.respond(typed)
+  expect not game.has_passed_on(typed)
+}
+
+test "a question about his worry isn't passed on once he has confessed" {
+  var game = Game(69)
+  for _ in 0..3 { game.respond("What's wrong?") }
+  game.skip_to(9)
+  game.respond("Is the egg broken?")
+  expect not game.has_passed_on("Is the egg broken?")
+}
