@@ -117,6 +117,18 @@ pub fn Game.respond(edit self, typed: Str) {
     teller != you or meant is not :comfort or said.names_something_of_yours()
   }
 
+  // Small talk never goes into the ledger. Nor does a question about his worry or another father,
+  // unless it's the version that he asked for, as "It was Pell, wasn't it?" would be.
+  claim before Ledger.say(_, teller, _, _) {
+    (meant, said) = intent.said_to((old self).penguin(), typed)
+    is_version = old @meeting.disputed is not none and not intent.opens_as_question(said.gist())
+    teller != you or match meant {
+      :small_talk(_) => false
+      :question => is_version or not is_private((old self).penguin(), said)
+      else => true
+    }
+  }
+
   // If he takes it as comfort, and it's the first that you've given him, he keeps your words.
   claim if old @stage is :storm
       and intent.said_to((old self).penguin(), typed) returns (:comfort, said) {

@@ -86,6 +86,11 @@ const asking = """
   ^ do you, ^ did you, ^ are you, ^ have you, ^ can you, ^ would you, ^ will you, ^ what do, ^ what is,
   ^ whats, ^ how do, ^ why do, ^ why are, ^ who is, ^ whos, ^ is it, ^ is there, ^ tell me about
   """
+const question_words = """
+  ^ what, ^ whats, ^ who, ^ whos, ^ where, ^ wheres, ^ when, ^ why, ^ which, ^ how, ^ hows, ^ is,
+  ^ are, ^ was, ^ were, ^ do, ^ does, ^ did, ^ has, ^ have, ^ can, ^ could, ^ will, ^ would,
+  ^ should, ^ tell me
+  """
 
 table phrases_for(topic: SmallTalk) -> Str {
   :name        => "your name, who are you"
@@ -141,7 +146,7 @@ pub fn of(typed: Str) -> Intent {
   if typed.is_empty() { return :silence }
   if typed.strip_prefix("/") is some(command) { return of_command(command.cut(' ').0) }
 
-  line = "^ {words.split(unicode.lower(typed)).join(" ").replace("'", "")} $"
+  line = as_phrase(typed)
   if has_any(line, asking_source) { return :ask_source }
   if has_any(line, asking_news) { return :ask_news }
   if has_any(line, correcting) { return :correction }
@@ -173,6 +178,14 @@ fn of_command(name: Str) -> Intent {
     "who" => :ask_source
     else => :unknown_command
   }
+}
+
+// "Where is Pell?" does, and "It was Pell, wasn't it?" doesn't.
+pub fn opens_as_question(typed: Str) -> Bool { has_any(as_phrase(typed), question_words) }
+
+// Spells a text as the lists of phrases do.
+fn as_phrase(text: Str) -> Text {
+  "^ {words.split(unicode.lower(text)).join(" ").replace("'", "")} $"
 }
 
 fn has_any(line: Str, phrases: Str) -> Bool {

@@ -46,3 +46,8 @@ fn Game.answer(edit self, question: Wording) -> Bool {
   if is_sore_point { @share_worry() }
   is_sore_point
 }
+
+// Whether a question is about another father, or touches on this one's worry.
+fn is_private(penguin: Penguin, question: Wording) -> Bool {
+  question.words.any(word => word.father() is not none or penguin.holds_dear(word))
+}

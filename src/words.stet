@@ -39,6 +39,8 @@ pub spec fn are_drawn_from(later: [Word], earlier: [Word]) -> Bool {
 
 pub fn Word.is_noun(self) -> Bool { @meaning.kind.is_noun() }
 
+pub fn Word.father(self) -> Penguin? { Penguin.from_name(@spelling.lower_ascii()) }
+
 pub fn Word.pronoun(self) -> Pronoun {
   if @is_plural { :they } else { @meaning.pronoun }
 }
