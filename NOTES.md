@@ -34,7 +34,8 @@ None.
 - A correction is a new thing said, so its trail begins with you. It replaces the old version in
   each penguin that it reaches, and is worn by the wind like anything else.
 - A bare "no" makes him ask for your version, and doesn't count towards the shuffle. If you have
-  none, he stops telling that version.
+  none, or only exclaim, he stops telling that version. Comfort, other small talk or a line that
+  opens as a question changes the subject, and he keeps the rumour.
 - A comforted penguin quotes the first kind thing you said. In the wind he shelters you instead.
 - At most three fathers murmur your kindness to their eggs, and the rest murmur rumours. No two
   murmur the same kindness, even if you put each one's name in it.

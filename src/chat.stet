@@ -28,6 +28,10 @@ fn Game.hear_remark(edit self, remark: Wording, is_question: Bool = false) {
 
   if @meeting.is_on_rumour and @is_denial(remark) { return @hear_correction(remark) }
   if not remark.words.is_empty() { @storm.say(remark) }
+  @react(remark, is_question)
+}
+
+fn Game.react(edit self, remark: Wording, is_question: Bool) {
   kept = wind.wear(@penguin(), remark.words)
   if @warmth() is :wind { return @gasp_back(kept) }
 

@@ -21,20 +21,34 @@ fn Game.hear_correction(edit self, said: Wording) {
   @speak(if @warmth() is :wind { "No? How, then?" } else { "No? How does it really go, then?" })
 }
 
+// Whether a line is no answer when he has asked for your version. "That's rubbish" does answer him,
+// though it gives him none.
+fn changes_subject(meant: Intent, said: Wording) -> Bool {
+  match meant {
+    :ask_news | :ask_source | :ask_trouble | :comfort => true
+    :small_talk(topic) => topic is not :wonder
+    :question => intent.opens_as_question(said.gist())
+    else => false
+  }
+}
+
 // Your version replaces his, and chases the old one round the huddle. If you have none to give, he
 // drops the story.
 fn Game.accept_correction(edit self, story: Size, said: Wording) {
   claim before Ledger.say(_, teller, _, wording) { teller == you and wording == said }
 
+  if said.words.is_empty() { return @drop_rumour(story) }
   @meeting.disputed = none
   @meeting.is_on_rumour = false
-  if said.words.is_empty() {
-    @storm.drop_story(@meeting.neighbour, story)
-    return @speak(if @warmth() is :wind { "Dropping. It." } else { "Then I'll stop telling it." })
-  }
-
   @storm.correct(story, said)
   if @warmth() is :wind { return @speak(wind.gasp(wind.wear(@penguin(), said.words))) }
   @speak(@voice().corrected)
   @speak("\"{phrase.with_stop(said.text)}\" There. I'll send that round after the other one.")
+}
+
+fn Game.drop_rumour(edit self, story: Size) {
+  @meeting.disputed = none
+  @meeting.is_on_rumour = false
+  @storm.drop_story(@meeting.neighbour, story)
+  @speak(if @warmth() is :wind { "Dropping. It." } else { "Then I'll stop telling it." })
 }

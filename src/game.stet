@@ -2,7 +2,7 @@
 import random { Rng }
 import ./cast { Penguin }
 import ./huddle { Father, Turn, Warmth, you }
-import ./intent { SmallTalk }
+import ./intent { Intent, SmallTalk }
 import ./ledger { Ledger, Telling }
 import ./mind { Memory, Mind }
 import ./phrase
@@ -169,7 +169,7 @@ pub fn Game.respond(edit self, typed: Str) {
   }
 
   // If he asked for your version and you turn to something else, he lets it go.
-  if meant is :ask_news | :ask_source | :ask_trouble | :comfort { @meeting.disputed = none }
+  if changes_subject(meant, said) { @meeting.disputed = none }
   match meant {
     :help => return @show_help()
     :look => return @look_round()
@@ -177,6 +177,7 @@ pub fn Game.respond(edit self, typed: Str) {
     :quit => return @finish()
     _ if @stage is :last_words => return @close(said.text)
     :shuffle => return @shuffle()
+    :small_talk(:wonder) if @meeting.disputed is some(story) => @drop_rumour(story)
     _ if @meeting.disputed is some(story) => @accept_correction(story, said)
     :silence => @keep_quiet()
     :ask_news => @give_news(said)
@@ -186,7 +187,8 @@ pub fn Game.respond(edit self, typed: Str) {
     :correction => @hear_correction(said)
     :doubt => @hear_doubt(said)
     :small_talk(topic) => @make_small_talk(topic)
-    :question => if not @answer(said) { @hear_remark(said, is_question: true) }
+    :question if is_private(@penguin(), said) => @answer(said)
+    :question => @hear_remark(said, is_question: true)
     :remark => @hear_remark(said)
   }
 

@@ -655,3 +655,11 @@ test "a question about his worry isn't passed on once he has confessed" {
   game.respond("Is the egg broken?")
   expect not game.has_passed_on("Is the egg broken?")
 }
+
+test "your version may end as a question, and an exclamation is no version" {
+  var game = game_with_rumour(69)
+  story = game.heard[game.heard.size - 1].story
+  (typed, is_version) = each(("She's at home, isn't she?", true), ("That's rubbish", false))
+  for line in ["No", typed] { game.respond(line) }
+  expect (game.his_version(story) else "") == if is_version { typed } else { "" }
+}

@@ -84,7 +84,8 @@ const doubting = """
 const not_doubting = "^ no way, ^ no one, ^ no idea, ^ no wonder, ^ no thanks, ^ no problem"
 const asking = """
   ^ do you, ^ did you, ^ are you, ^ have you, ^ can you, ^ would you, ^ will you, ^ what do, ^ what is,
-  ^ whats, ^ how do, ^ why do, ^ why are, ^ who is, ^ whos, ^ is it, ^ is there, ^ tell me about
+  ^ whats, ^ how do, ^ why do, ^ why are, ^ who is, ^ whos, ^ is it, ^ is there, ^ tell me about,
+  ^ where is, ^ wheres
   """
 const question_words = """
   ^ what, ^ whats, ^ who, ^ whos, ^ where, ^ wheres, ^ when, ^ why, ^ which, ^ how, ^ hows, ^ is,

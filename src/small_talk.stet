@@ -32,22 +32,21 @@ const wonderings: List<Text> = [
   "It makes you think. It's been round a few of us, mind.",
 ]
 
-// Answers a question, if it's about another father or touches on his own worry.
-fn Game.answer(edit self, question: Wording) -> Bool {
-  if @warmth() is :wind { return false }
-  penguin = @penguin()
-  names = Set.of(question.words.map(word => word.spelling.lower_ascii()))
-  if Penguin.all.first_where(other => other != penguin and names.has(other.name)) is some(other) {
-    @speak(voices.of(other).reputation)
-    return true
-  }
-
-  is_sore_point = not @has_confessed() and question.words.any(word => penguin.holds_dear(word))
-  if is_sore_point { @share_worry() }
-  is_sore_point
-}
-
 // Whether a question is about another father, or touches on this one's worry.
 fn is_private(penguin: Penguin, question: Wording) -> Bool {
   question.words.any(word => word.father() is not none or penguin.holds_dear(word))
+}
+
+// Answers a private question.
+fn Game.answer(edit self, question: Wording) {
+  if @warmth() is not :wind {
+    named = question.words.filter_map(word => word.father())
+    if Penguin.all.first_where(father => named.has(father)) is some(other) {
+      return @speak(voices.of(other).reputation)
+    }
+
+    if not @has_confessed() { return @share_worry() }
+  }
+
+  @react(question, is_question: true)
 }
