@@ -663,3 +663,14 @@ test "your version may end as a question, and an exclamation is no version" {
   for line in ["No", typed] { game.respond(line) }
   expect (game.his_version(story) else "") == if is_version { typed } else { "" }
 }
+
+test "comfort is remembered, and stays with him, when you ask or contradict as well" {
+  comfort = each(
+    "There, there. What's wrong?",
+    "That's not true, you're a good father",
+    "None of it was your fault",
+  )
+  shown = storm_after([comfort] + shuffles(8))
+  expect shown.contains("Wick: It's you! You said, \"{phrase.with_stop(comfort)}\"")
+  expect not shown.contains("How your words got there")
+}
