@@ -43,3 +43,48 @@ test "a phrase in the middle of your own story isn't meant for him" {
 test "an ordinary remark" {
   expect of(each("I miss my sister's kitchen", "My friend who sails", "The news is bad")) == :remark
 }
+
+fn phrases_in(list: Str) -> List<Text> {
+  list.split(',').map(phrase => phrase.replace("^", "").replace("$", "").words().list().join(" "))
+}
+
+test "no question or contradiction beside it takes away comfort that's meant for him" {
+  comfort = each("It wasn't your fault", "You're a good dad", "There, there", "I'm proud of you")
+  for list in [asking_source, asking_news, asking_trouble, correcting, doubting] {
+    for other in phrases_in(list) {
+      for line in ["{comfort}. {other}?", "{other}, {comfort}", "{other}? {comfort}!"] {
+        expect of(line) == :comfort
+      }
+    }
+  }
+}
+
+test "any comfort is still comfort when you ask what's wrong" {
+  for comfort in phrases_in(comforting) {
+    for line in ["{comfort}. What's wrong?", "Are you okay? {comfort}"] {
+      expect of(line) == :comfort
+    }
+  }
+}
+
+test "blame is comfort just when it's denied" {
+  blame = "{each("is", "was", "was all")} your fault"
+  for start in ["None of it", "I don't think it", "Nobody says that", "Nothing that happened"] {
+    expect of("{start} {blame}") == :comfort
+  }
+
+  for start in ["It", "This", "I think it", "I don't care, it"] {
+    expect of("{start} {blame}") == :small_talk(:insult)
+  }
+}
+
+test "a polite correction still corrects him, and a question about comfort is a question" {
+  polite = each(
+    "I'm sorry, that's not what I said",
+    "Don't worry, that's not true",
+    "That's wrong, she'll be fine",
+  )
+  expect of(polite) == :correction
+  expect of(each("I'm sorry, who told you?", "Who told you it's not your fault?")) == :ask_source
+  expect of("Are you afraid it will hatch?") == :ask_trouble
+}
