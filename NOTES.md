@@ -24,6 +24,9 @@ None.
 - A memory is worn once for each spell in the wind, and mended on the first turn out of it.
 - The wind drops a "not", so a thing that you denied may come back as true.
 - Small talk, and questions about his worry or another father, aren't passed on.
+- Comfort still counts when the line also asks what's wrong, and he answers that too. Beside "who
+  told you?", "any news?" or "that's not true" it has to be about him, so "I'm sorry, that's wrong"
+  only corrects him. A line that comforts him never corrects him.
 - In comfort, "my dear" and "my poor little one" name nothing, and so aren't passed on.
 - The punctuation that sets off his name goes with it. Of two commas round it one stays, unless they
   interrupt a phrase, as in "I'm not, Wick, happy". A command may follow his name.

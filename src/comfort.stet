@@ -54,6 +54,16 @@ fn Game.hear_comfort(edit self, said: Wording) {
   @meeting.is_on_rumour = false
 }
 
+// Comfort may come with a question, as in "There, there. What's wrong?"
+fn Game.answer_as_well(edit self, said: Wording) {
+  match intent.request_in(said.gist()) {
+    some(:ask_news) => @give_news(said)
+    some(:ask_source) => @name_source(said)
+    some(:ask_trouble) => @share_worry()
+    else => {}
+  }
+}
+
 fn Game.recall_kindness(edit self, kind_words: Str) {
   claim any line in lines_since(old self, self) { is_recalling(self, line, kind_words) }
 

@@ -183,7 +183,10 @@ pub fn Game.respond(edit self, typed: Str) {
     :ask_news => @give_news(said)
     :ask_source => @name_source(said)
     :ask_trouble => @share_worry()
-    :comfort => @hear_comfort(said)
+    :comfort => {
+      @hear_comfort(said)
+      @answer_as_well(said)
+    }
     :correction => @hear_correction(said)
     :doubt => @hear_doubt(said)
     :small_talk(topic) => @make_small_talk(topic)

@@ -674,3 +674,14 @@ test "comfort is remembered, and stays with him, when you ask or contradict as w
   expect shown.contains("Wick: It's you! You said, \"{phrase.with_stop(comfort)}\"")
   expect not shown.contains("How your words got there")
 }
+
+test "he answers a question that comes with comfort" {
+  var asked = game_with_rumour(69), comforted = game_with_rumour(69)
+  question = each("Who told you?", "Any news?", "What's wrong?")
+  answer = speeches(asked.reply(question))
+  shown = text_of(comforted.reply("There, there. {question}"))
+  expect comforted.heard == asked.heard and comforted.stages_told() == asked.stages_told()
+
+  // He may lead up to a rumour in other words.
+  expect shown.contains(answer.join("").last_bytes(40))
+}

@@ -65,10 +65,13 @@ const comforting = """
   i hope you, i hope your, i hope they
   """
 const not_comforting = """
-  its your fault, it is your fault, was your fault, all your fault, wont be ok, wont be okay,
-  wont be fine, wont be alright, not be ok, not be fine, never be ok, never be okay,
-  ill be ok, ill be okay, ill be fine, ill be alright, i will be fine, comfort food, sorry i
+  wont be ok, wont be okay, wont be fine, wont be alright, not be ok, not be fine, never be ok,
+  never be okay, ill be ok, ill be okay, ill be fine, ill be alright, i will be fine, comfort food,
+  sorry i
   """
+const blaming = "its your fault, thats your fault, is your fault, was your fault, all your fault"
+const denying = "not, never, none, nobody, no one, nothing, dont, isnt, wasnt"
+const meant_for_him = "you, your, youre, youll, yourself, there there, hug, hugs"
 const correcting = """
   thats wrong, that is wrong, youre wrong, you are wrong, got it wrong, got that wrong, ^ wrong $,
   not what i said, not what i meant, not how it, not what happened, thats not right, not true,
@@ -147,15 +150,42 @@ pub fn of(typed: Str) -> Intent {
   if typed.is_empty() { return :silence }
   if typed.strip_prefix("/") is some(command) { return of_command(command.cut(' ').0) }
 
+  if request_in(typed) is some(request) {
+    return if comforts_as_well(typed, request) { :comfort } else { request }
+  }
+
+  if is_comfort(typed) { return :comfort }
+  line = as_phrase(typed)
+  if has_any(line, doubting) and not has_any(line, not_doubting) { return :doubt }
+  if small_talk_in(typed, line) is some(topic) { return :small_talk(topic) }
+  if typed.ends_with("?") or has_any(line, asking) { :question } else { :remark }
+}
+
+// What a line wants him to tell you or put right, whether or not it comforts him too.
+pub fn request_in(typed: Str) -> Intent? {
   line = as_phrase(typed)
   if has_any(line, asking_source) { return :ask_source }
   if has_any(line, asking_news) { return :ask_news }
   if has_any(line, correcting) { return :correction }
-  if has_any(line, asking_trouble) { return :ask_trouble }
-  if has_any(line, comforting) and not has_any(line, not_comforting) { return :comfort }
-  if has_any(line, doubting) and not has_any(line, not_doubting) { return :doubt }
-  if small_talk_in(typed, line) is some(topic) { return :small_talk(topic) }
-  if typed.ends_with("?") or has_any(line, asking) { :question } else { :remark }
+  if has_any(line, asking_trouble) { :ask_trouble } else { none }
+}
+
+fn is_comfort(typed: Str) -> Bool {
+  line = as_phrase(typed)
+  has_any(line, comforting)
+    and not has_any(line, not_comforting)
+    and not words.split_clauses(typed).any(clause => is_blame(as_phrase(clause)))
+}
+
+fn is_blame(clause: Str) -> Bool {
+  has_any(clause, blaming) and not has_any(clause.cut_text("your fault").0, denying)
+}
+
+// Whether the clauses that make no request are comfort. In talk of a rumour they have to be meant
+// for him, since "I'm sorry, that's wrong" is only polite.
+fn comforts_as_well(typed: Str, request: Intent) -> Bool {
+  rest = words.split_clauses(typed).filter(clause => request_in(clause) is none).join(",")
+  is_comfort(rest) and (request is :ask_trouble or has_any(as_phrase(rest), meant_for_him))
 }
 
 // A pleasantry with news in it, such as "Hello, I miss my sister", is a remark.

@@ -98,12 +98,12 @@ pub fn split(text: Str) -> List<Text> {
   found
 }
 
+pub fn split_clauses(text: Str) -> List<Str> { unicode.split_where(text, c => ends_clause(c)) }
+
 fn clauses(text: Str) -> List<List<Token>> {
   // Capitals only mark a name if the whole line isn't in them.
   source = if text == unicode.upper(text) { unicode.lower(text) } else { copy text }
-  unicode
-    .split_where(source, c => ends_clause(c))
-    .map(clause => split(clause).map(typed => token(typed)))
+  split_clauses(source).map(clause => split(clause).map(typed => token(typed)))
 }
 
 // Whether it names something after "my" or "our", as "my poor old dog" does and "my poor dear"
