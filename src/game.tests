@@ -685,3 +685,9 @@ test "he answers a question that comes with comfort" {
   // He may lead up to a rumour in other words.
   expect shown.contains(answer.join("").last_bytes(40))
 }
+
+test "two fathers don't murmur one kindness that was typed in two ways" {
+  (first, second) = each(("There, there", "/comfort"), ("Don’t worry, Wick", "Don’t worry"))
+  ending = storm_after([first, "/shuffle", second]).cut_text("The storm clears").1 else ""
+  expect ending.count("There, there.") + ending.count("Don’t worry") == 1
+}
