@@ -691,3 +691,37 @@ test "two fathers don't murmur one kindness that was typed in two ways" {
   ending = storm_after([first, "/shuffle", second]).cut_text("The storm clears").1 else ""
   expect ending.count("There, there.") + ending.count("Don’t worry") == 1
 }
+
+table Kindness | typed: Str {
+  worry        | "Don't worry"
+  here         | "Hush, I'm here"
+  good         | "You're a good egg"
+  heart        | "♥"
+  smile        | ":)"
+}
+
+// A kindness, and the ways of typing it that make no difference.
+data Typing { kindness: Kindness, is_shouted: Bool, is_curly: Bool, has_name: Bool, has_stop: Bool }
+
+test "as many fathers murmur kindness as there were different kindnesses, up to three" (
+  seed: Int,
+  typings: List<Typing>,
+) {
+  var game = Game(seed), given = Set<Text>()
+  for typing in typings.first_items(storm.penguins.size) {
+    var typed = "{typing.kindness.typed}"
+    given.add(typed)
+    if typing.kindness is not (:heart | :smile) {
+      if typing.is_shouted { typed = typed.upper_ascii() }
+      if typing.is_curly { typed = typed.replace("'", "’") }
+      if typing.has_name { typed.add(", {game.penguin().title}") }
+    }
+
+    game.respond("/comfort {typed}{if typing.has_stop { "." } else { "" }}")
+    game.respond("/shuffle")
+  }
+
+  murmurs = speeches(game.reply("/quit"))
+  kept = storm.penguins.filter_map(father => game.storm.mind(father).kindness)
+  expect murmurs.count(text => kept.any(each => text.starts_with(each))) == min(given.size, 3)
+}
