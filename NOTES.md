@@ -41,7 +41,7 @@ None.
   opens as a question changes the subject, and he keeps the rumour.
 - A comforted penguin quotes the first kind thing you said. In the wind he shelters you instead.
 - At most three fathers murmur your kindness to their eggs, and the rest murmur rumours. No two
-  murmur the same kindness, even if you put each one's name in it.
+  murmur the same kindness, even with other capitals or punctuation, or each one's name in it.
 - A father who holds no rumour, and isn't one of those three, murmurs the thing that he let slip.
 - If you leave early, the remaining turns and their gossip still happen, and you see the ending.
 - Lines are wrapped only in a terminal. Elsewhere what you typed is printed too, after "> ".

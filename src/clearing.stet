@@ -80,7 +80,7 @@ fn Game.those_who_murmur_kindness(self) -> List<Father> {
   var chosen = List<Father>(), taken = Set<Text>()
   for father in storm.penguins.sorted_by(each => not @relieved.has(each)) {
     mind = @storm.mind(father)
-    kindness = words.without_name(mind.kindness else continue, mind.penguin)
+    kindness = as_heard(words.without_name(mind.kindness else continue, mind.penguin))
     if not taken.has(kindness) and chosen.size < most_kindnesses {
       chosen.push(father)
       taken.add(kindness)
@@ -88,6 +88,12 @@ fn Game.those_who_murmur_kindness(self) -> List<Father> {
   }
 
   chosen
+}
+
+// Capitals and punctuation can't be heard, unless they're all that there is, as in ":)".
+fn as_heard(text: Str) -> Text {
+  spoken = words.plain(text)
+  if spoken.is_empty() { phrase.with_stop(text) } else { spoken }
 }
 
 fn Game.close(edit self, last_words: Str) {

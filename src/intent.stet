@@ -1,5 +1,4 @@
 // What you mean by a line.
-import unicode
 import ./cast { Penguin }
 import ./words { Wording }
 
@@ -215,9 +214,7 @@ fn of_command(name: Str) -> Intent {
 pub fn opens_as_question(typed: Str) -> Bool { has_any(as_phrase(typed), question_words) }
 
 // Spells a text as the lists of phrases do.
-fn as_phrase(text: Str) -> Text {
-  "^ {words.split(unicode.lower(text)).join(" ").replace("'", "")} $"
-}
+fn as_phrase(text: Str) -> Text { "^ {words.plain(text)} $" }
 
 fn has_any(line: Str, phrases: Str) -> Bool {
   padded = " {line} "

@@ -88,15 +88,17 @@ fn trimmed(word: Str) -> Str { unicode.trim_where(word, c => c is '\'' | '-') }
 
 // Splits a text into words, without the punctuation around them.
 pub fn split(text: Str) -> List<Text> {
-  plain = plainly_spelled(text)
   var found = List<Text>()
-  for piece in unicode.split_where(plain, c => not is_in_word(c)) {
+  for piece in unicode.split_where(plainly_spelled(text), c => not is_in_word(c)) {
     word = trimmed(piece)
     if not word.is_empty() { found.push(word) }
   }
 
   found
 }
+
+// Just the words of a text, in lower case and without apostrophes.
+pub fn plain(text: Str) -> Text { split(unicode.lower(text)).join(" ").replace("'", "") }
 
 pub fn split_clauses(text: Str) -> List<Str> { unicode.split_where(text, c => ends_clause(c)) }
 
