@@ -725,3 +725,15 @@ test "as many fathers murmur kindness as there were different kindnesses, up to 
   kept = storm.penguins.filter_map(father => game.storm.mind(father).kindness)
   expect murmurs.count(text => kept.any(each => text.starts_with(each))) == min(given.size, 3)
 }
+
+test "dashes don't get a fourth word through the wind" {
+  var game = Game(69)
+  game.skip_to(4)
+  gasped = speeches(game.reply("I miss my sister--she lives in Leeds--it's far"))
+  expect gasped == ["Miss. Sister. Leeds."]
+}
+
+test "an emoji starts no rumour about a blank" {
+  typed = each("❤\u{fe0f}", "👨\u{200d}👧", "❤\u{fe0f}Wick")
+  expect not storm_after([typed]).contains("How your words got there")
+}
