@@ -106,3 +106,37 @@ test "each word that's picked out was typed, and is a single word" (pieces: List
 }
 
 fn caseless(text: Str) -> Text { unicode.upper(unicode.lower(text)) }
+
+table Gap   | typed: Str {
+  space     | " "
+  comma     | ","
+  slash     | "/"
+  hyphens   | "--"
+  more      | "---"
+  dash      | "—"
+  ellipsis  | "…"
+  heart     | "❤\u{fe0f}"
+  family    | "👨\u{200d}👩\u{200d}👧"
+  wave      | "👋🏽"
+  keycap    | "#\u{fe0f}\u{20e3}"
+  flag      | "🏴\u{e0067}\u{e0062}\u{e0077}\u{e006c}\u{e0073}\u{e007f}"
+  invisible | "\u{200b} \u{200b}"
+}
+
+table Noun   | typed: Str {
+  short      | "dog"
+  hyphenated | "mother-in-law"
+  elided     | "o'clock"
+  accented   | "cafe\u{301}"
+  joined     | "می\u{200c}خواهم"
+}
+
+test "the words are found exactly, whatever parts them" (parts: List<(Noun, Gap, List<Gap>)>) {
+  var text = "", nouns = List<Text>()
+  for (noun, gap, more) in parts {
+    text.add("{noun.typed}{gap.typed}{more.map(each => each.typed).join("")}")
+    nouns.push_unique(noun.typed)
+  }
+
+  expect parse(text).words.map(word => word.spelling) == nouns
+}
