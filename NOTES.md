@@ -22,6 +22,7 @@ None.
 - You always begin and end in the middle. The seed decides which penguin stands where.
 - Once in each lap you're alone at the very front, and that turn passes without a prompt.
 - A memory is worn once for each spell in the wind, and mended on the first turn out of it.
+- Words joined by one hyphen are one word. Two hyphens are a dash, and an emoji isn't a word.
 - The wind drops a "not", so a thing that you denied may come back as true.
 - Small talk, and questions about his worry or another father, aren't passed on.
 - Comfort still counts when the line also asks what's wrong, and he answers that too. Beside "who

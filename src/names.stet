@@ -3,24 +3,6 @@ part of words
 
 fn father_named(word: Str) -> Penguin? { Penguin.from_name(token(word).lower) }
 
-// Two hyphens beside a name are a dash, and don't make it part of a longer word.
-fn plainly_spelled(text: Str) -> Text {
-  pieces = text.replace("’", "'").split_text("--")
-  var plain = ""
-  for at, piece in pieces {
-    if at > 0 {
-      before = unicode.split_suffix_where(pieces[at - 1], c => is_in_word(c)).1
-      after = unicode.split_prefix_where(piece, c => is_in_word(c)).0
-      is_dash = [before, after].any(word => father_named(trimmed(word)) is not none)
-      plain.add(if is_dash { "—" } else { "--" })
-    }
-
-    plain.add(piece)
-  }
-
-  plain
-}
-
 // Returns what comes before, between and after the mentions of this father.
 fn split_at_name(text: Str, father: Penguin) -> List<Str> {
   var pieces = List<Str>(), start = 0, rest = text
@@ -39,8 +21,7 @@ fn split_at_name(text: Str, father: Penguin) -> List<Str> {
 
 // Returns a line as it would be without this father's name, or the punctuation that sets it off.
 pub fn without_name(line: Str, father: Penguin) -> Text {
-  plain = plainly_spelled(line)
-  pieces = split_at_name(plain, father)
+  pieces = split_at_name(plainly_spelled(line), father)
   if pieces.size == 1 { return line }
 
   // `gaps` has the spaces and punctuation on each side of the names since the last word.

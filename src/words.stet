@@ -84,7 +84,17 @@ fn is_in_word(c: Char) -> Bool {
 
 fn ends_clause(c: Char) -> Bool { c is '.' | '!' | '?' | ';' | ':' | ',' }
 
-fn trimmed(word: Str) -> Str { unicode.trim_where(word, c => c is '\'' | '-') }
+// An emoji leaves marks and invisible characters behind it, and no word begins with those.
+fn trimmed(word: Str) -> Str {
+  rest = unicode.split_prefix_where(word, c => only_joins(c) or is_mark(c)).1
+  unicode.split_suffix_where(rest, c => only_joins(c)).0
+}
+
+fn only_joins(c: Char) -> Bool { c is '\'' | '-' or unicode.is_default_ignorable(c) }
+fn is_mark(c: Char) -> Bool { unicode.category(c).label.starts_with("M") }
+
+// Two hyphens are a dash, and don't join words as one does.
+fn plainly_spelled(text: Str) -> Text { text.replace("’", "'").replace("--", "—") }
 
 // Splits a text into words, without the punctuation around them.
 pub fn split(text: Str) -> List<Text> {
