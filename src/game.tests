@@ -737,3 +737,8 @@ test "an emoji starts no rumour about a blank" {
   typed = each("❤\u{fe0f}", "👨\u{200d}👧", "❤\u{fe0f}Wick")
   expect not storm_after([typed]).contains("How your words got there")
 }
+
+test "his name doesn't part a not from what it denies" {
+  var plain = Game(69), named = Game(69)
+  expect named.reply("I'm not, Wick, very happy") == plain.reply("I'm not very happy")
+}
