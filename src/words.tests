@@ -140,3 +140,26 @@ test "the words are found exactly, whatever parts them" (parts: List<(Noun, Gap,
 
   expect parse(text).words.map(word => word.spelling) == nouns
 }
+
+test "his name between commas changes nothing, wherever it interrupts a phrase" {
+  (start, middle, end) = each(
+    ("I'm not", "very", "happy"),
+    ("I'm not", "at all", "happy"),
+    ("She isn't", "really quite so", "sad"),
+    ("I don't", "ever feel", "safe"),
+    ("We never", "even", "danced"),
+    ("I haven't", "been feeling too", "brave"),
+    ("I miss my", "very own", "kitchen"),
+  )
+
+  between = middle.words().list()
+  at = each(0..=between.size)
+  named = ([start] + between[..at]).join(" ") + ", Wick, " + (between[at..] + [end]).join(" ")
+  expect to_wick(named) == "{start} {middle} {end}"
+}
+
+test "his name between two clauses leaves their comma" {
+  first = each("I don't know at all", "It's not there, really", "I love it")
+  second = each("very few dogs do", "so Anna left", "babies cry")
+  expect to_wick("{first}, Wick, {second}") == "{first}, {second}"
+}
