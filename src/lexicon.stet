@@ -137,6 +137,9 @@ const small_qualifiers = """
   first last next very many few one two three four five six seven eight nine ten hundred and
   """
 
+// The words that can pad out a phrase, as in "not at all happy" or "my very own kitchen".
+const padding_words = "very so too quite really even ever always at all own been feel feeling"
+
 const small = Set.of(small_words.words().map(word => "{word}"))
 const qualifiers = Set.of(small_qualifiers.words().map(word => "{word}"))
 const verbs = Set.of(plain_verbs.words().map(word => "{word}"))
@@ -182,6 +185,7 @@ fn add(
 }
 
 pub fn is_small(word: Str) -> Bool { small.has(word) }
+pub fn is_padding(word: Str) -> Bool { padding_words.words().has(word) }
 
 // Whether a word only describes the noun after it. "Dream" and "cooking" can be nouns themselves.
 pub fn is_qualifier(word: Str) -> Bool {

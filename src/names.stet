@@ -55,10 +55,26 @@ fn closed_gap(before: Str, gaps: [Str], after: Str) -> Text {
   if breaks.is_empty() or (breaks.size > 1 and runs_on(before, after)) { " " } else { breaks[0] }
 }
 
-// Whether a phrase is only interrupted, as in "I'm not, Wick, happy".
+// Whether a phrase is only interrupted, as in "I'm not, Wick, very happy".
 fn runs_on(before: Str, after: Str) -> Bool {
-  last = token(unicode.split_suffix_where(before, c => is_in_word(c)).1)
-  next = token(unicode.split_prefix_where(after, c => is_in_word(c)).0)
-  is_unfinished = last.ending == "t" or cue_after(last.lower) is not some(:anything)
-  is_unfinished and not lexicon.is_small(next.lower)
+  next = split(after)
+      .map(word => token(word).lower)
+      .first_where(word => not lexicon.is_padding(word))
+    else return false
+  not lexicon.is_small(next) and is_unfinished(before)
+}
+
+// Whether a text ends in a word such as "not" or "my", or in one of those and then padding.
+fn is_unfinished(text: Str) -> Bool {
+  var rest = text
+  loop {
+    (earlier, word) = unicode.split_suffix_where(rest, c => is_in_word(c))
+    last = token(word)
+    leads_on = last.ending == "t" or cue_after(last.lower) is not some(:anything)
+    if not lexicon.is_padding(last.lower) { return leads_on }
+
+    // An "at" leads on if it comes last, but not in "at all".
+    if leads_on and rest.size == text.size { return true }
+    rest = earlier.trim_end()
+  }
 }
