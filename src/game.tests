@@ -742,3 +742,10 @@ test "his name doesn't part a not from what it denies" {
   var plain = Game(69), named = Game(69)
   expect named.reply("I'm not, Wick, very happy") == plain.reply("I'm not very happy")
 }
+
+test "objecting again to the old rumour doesn't cost you your correction" {
+  var game = game_with_rumour(69)
+  story = game.heard[game.heard.size - 1].story
+  for typed in ["No, my sister is in Leeds", "That's not what I said", ""] { game.respond(typed) }
+  expect game.his_version(story) == "No, my sister is in Leeds"
+}
