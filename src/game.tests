@@ -749,3 +749,26 @@ test "objecting again to the old rumour doesn't cost you your correction" {
   for typed in ["No, my sister is in Leeds", "That's not what I said", ""] { game.respond(typed) }
   expect game.his_version(story) == "No, my sister is in Leeds"
 }
+
+test "an objection takes from him the version that he told you, and nothing else" (
+  seed: Int,
+  moves: List<Move>,
+) {
+  set_time_limit(120s)
+  var game = Game(seed), at = 0
+  script = moves + [Move.sister, Move.shuffle]
+  while not game.storm.is_last_turn() {
+    if game.last_told() is some(told)
+        and game.meeting.remarks < 2
+        and game.meeting.disputed is none {
+      var objected = copy game
+      for typed in ["/correct", ""] { objected.respond(typed) }
+      father = game.meeting.neighbour
+      expect objected.storm.mind(father).memories
+        == game.storm.mind(father).memories.filter(memory => memory.origin != told.origin)
+    }
+
+    _ = game.reply(script[at % script.size].typed)
+    at += 1
+  }
+}
