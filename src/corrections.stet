@@ -15,9 +15,9 @@ fn Game.hear_correction(edit self, said: Wording) {
   claim before Ledger.say(_, teller, _, wording) { teller == you and wording == said }
 
   rumour = @told_about(said.words) else @last_told() else return @hear_remark(said)
-  if not said.words.is_empty() { return @accept_correction(rumour.story, said) }
+  if not said.words.is_empty() { return @accept_correction(rumour, said) }
 
-  @meeting.disputed = rumour.story
+  @meeting.disputed = rumour
   @speak(if @warmth() is :wind { "No? How, then?" } else { "No? How does it really go, then?" })
 }
 
@@ -33,22 +33,22 @@ fn changes_subject(meant: Intent, said: Wording) -> Bool {
 }
 
 // Your version replaces his, and chases the old one round the huddle. If you have none to give, he
-// drops the story.
-fn Game.accept_correction(edit self, story: Size, said: Wording) {
+// drops the version that he told you.
+fn Game.accept_correction(edit self, rumour: Memory, said: Wording) {
   claim before Ledger.say(_, teller, _, wording) { teller == you and wording == said }
 
-  if said.words.is_empty() { return @drop_rumour(story) }
+  if said.words.is_empty() { return @drop_rumour(rumour) }
   @meeting.disputed = none
   @meeting.is_on_rumour = false
-  @storm.correct(story, said)
+  @storm.correct(rumour.story, said)
   if @warmth() is :wind { return @speak(wind.gasp(wind.wear(@penguin(), said.words))) }
   @speak(@voice().corrected)
   @speak("\"{phrase.with_stop(said.text)}\" There. I'll send that round after the other one.")
 }
 
-fn Game.drop_rumour(edit self, story: Size) {
+fn Game.drop_rumour(edit self, rumour: Memory) {
   @meeting.disputed = none
   @meeting.is_on_rumour = false
-  @storm.drop_story(@meeting.neighbour, story)
+  @storm.drop_version(@meeting.neighbour, rumour)
   @speak(if @warmth() is :wind { "Dropping. It." } else { "Then I'll stop telling it." })
 }

@@ -31,7 +31,7 @@ data Meeting {
   rumours_told: Int = 0,
   has_shared_worry: Bool = false,
   is_on_rumour: Bool = false,  // A rumour is the subject, so "no" would be about that.
-  disputed: Size? = none,      // a story that he's waiting to hear your version of
+  disputed: Memory? = none,    // a rumour that he's waiting to hear your version of
 }
 
 type Stage = storm | last_words | over
@@ -177,8 +177,8 @@ pub fn Game.respond(edit self, typed: Str) {
     :quit => return @finish()
     _ if @stage is :last_words => return @close(said.text)
     :shuffle => return @shuffle()
-    :small_talk(:wonder) if @meeting.disputed is some(story) => @drop_rumour(story)
-    _ if @meeting.disputed is some(story) => @accept_correction(story, said)
+    :small_talk(:wonder) if @meeting.disputed is some(rumour) => @drop_rumour(rumour)
+    _ if @meeting.disputed is some(rumour) => @accept_correction(rumour, said)
     :silence => @keep_quiet()
     :ask_news => @give_news(said)
     :ask_source => @name_source(said)

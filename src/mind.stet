@@ -57,17 +57,16 @@ pub fn Mind.hear(edit self, take memory: Memory, warmth: Warmth) {
     }
 
   if warmth is :wind { wear_down(@penguin, edit memory) }
-  @forget(memory.story)
+  @memories.retain(known => known.story != memory.story)
   @memories.push(memory)
 }
 
-// He gives up a story, and won't take it from anyone again unless it has been corrected.
-pub fn Mind.drop_story(edit self, story: Size) {
-  if @memory_of(story)?.origin is some(origin) { @dropped[story] = origin }
-  @forget(story)
+// He gives up a version that he told, and won't take the story from anyone again unless it has been
+// corrected since.
+pub fn Mind.drop_version(edit self, told: Memory) {
+  @dropped[told.story] = told.origin
+  @memories.retain(known => known.origin != told.origin)
 }
-
-fn Mind.forget(edit self, story: Size) { @memories.retain(known => known.story != story) }
 
 pub fn Mind.be_comforted(edit self, kind_words: Str) {
   claim @kindness is not none

@@ -188,8 +188,8 @@ pub fn Storm.comfort(edit self, father: Father, kind_words: Str) {
   @minds[index_of(father)].be_comforted(kind_words)
 }
 
-pub fn Storm.drop_story(edit self, father: Father, story: Size) {
-  @minds[index_of(father)].drop_story(story)
+pub fn Storm.drop_version(edit self, father: Father, told: Memory) {
+  @minds[index_of(father)].drop_version(told)
 }
 
 fn Storm.deliver(edit self, take memory: Memory) {
