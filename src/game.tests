@@ -772,3 +772,12 @@ test "an objection takes from him the version that he told you, and nothing else
     at += 1
   }
 }
+
+test "he doesn't disown his slip when it comes back word for word" {
+  var game = Game(213)
+  game.skip_to(8)
+  for _ in 0..4 { game.respond("Any news?") }
+  account = text_of(game.reply("/who"))
+  expect account.contains("\"{cast.slip(game.penguin())}\"") and account.contains("had it from me")
+  expect not account.contains("That isn't how I put it")
+}
