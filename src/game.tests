@@ -781,3 +781,20 @@ test "he doesn't disown his slip when it comes back word for word" {
   expect account.contains("\"{cast.slip(game.penguin())}\"") and account.contains("had it from me")
   expect not account.contains("That isn't how I put it")
 }
+
+test "he only says that a rumour has changed if it has" {
+  set_time_limit(120s)
+  var game = Game(each(200..220))
+  while not game.storm.is_last_turn() {
+    if game.meeting.is_on_rumour and game.warmth() is not :wind {
+      rumour = game.last_told() else panic("he is on one")
+      is_changed = rumour.wording.text != game.storm.ledger.tellings[rumour.origin].wording.text
+      var asked = copy game, amazed = copy game
+      expect speeches(asked.reply("/who"))[0].contains("That isn't how I put it")
+        == (is_changed and rumour.author == game.meeting.neighbour)
+      expect is_changed or not speeches(amazed.reply("Wow"))[0].contains("a word or two of it")
+    }
+
+    _ = game.reply("Any news?")
+  }
+}
