@@ -18,6 +18,7 @@ pub data Memory {
 }
 
 pub fn Memory.is_correction(self) -> Bool { @origin != @story }
+pub fn Memory.is_word_for_word(self) -> Bool { not @is_worn and @mends == 0 }
 
 pub type Mind {
   pub readonly penguin: Penguin,

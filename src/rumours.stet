@@ -111,7 +111,7 @@ fn Game.name_source(edit self, question: Wording) {
     return @speak("{words.capitalised(@name(trail[1].teller))}. Told. Me.")
   }
 
-  @speak(@account_of(trail[1..]))
+  @speak(@account_of(rumour, trail[1..]))
   origin = trail[trail.size - 1]
   if origin.teller == you {
     @narrate("What you said to {@name(origin.hearer)} was: \"{origin.wording.text}\"")
@@ -119,7 +119,7 @@ fn Game.name_source(edit self, question: Wording) {
 }
 
 // How he explains a trail that begins with his being told.
-fn Game.account_of(self, trail: [Telling]) -> Text {
+fn Game.account_of(self, rumour: Memory, trail: [Telling]) -> Text {
   told = trail[0]
   place = scenery.whereabouts(huddle.warmth(told.teller, told.turn))
   when = "{place}, {(@storm.turn - told.turn).with_noun("shuffle", "shuffles")} back"
@@ -136,7 +136,11 @@ fn Game.account_of(self, trail: [Telling]) -> Text {
   author = trail[trail.size - 1].teller
   if trail.size > 1 { account.add(".") }
   if author == you { return "{account} Oh. So you'd know all about it." }
-  if author == @meeting.neighbour { return "{account} Oh. Oh dear. That isn't how I put it." }
+  if author == @meeting.neighbour {
+    verdict = if rumour.is_word_for_word() { "I did say that." } else { "That isn't how I put it." }
+    return "{account} Oh. Oh dear. {verdict}"
+  }
+
   "{account} {@name(author)} didn't have it from anyone, so you might be gentle with him."
 }
 

@@ -18,13 +18,15 @@ fn Game.make_small_talk(edit self, topic: SmallTalk) {
     :egg => voice.egg
     :whereabouts =>
       "On the sea ice, seventy miles from anything to eat, until the mothers come back."
-    :wonder if @meeting.is_on_rumour => @pick(wonderings)
+    :wonder if @meeting.is_on_rumour and @last_told() is some(rumour) =>
+      @pick(if rumour.is_word_for_word() { wonderings[1..] } else { wonderings[..] })
     :wonder => @pick(voice.on_anything)
   })
 
   @run_on()
 }
 
+// The first is only true of a rumour that has been through the wind.
 const wonderings: List<Text> = [
   "I know. I only had a word or two of it at first, but the rest stands to reason.",
   "It reminded me of something, when I heard it. It reminds me more every time.",
