@@ -55,7 +55,7 @@ partly by reading back the transcripts of generated games. So is that the game n
   and six in the wind, never more than three running, and a place of his own. It's proved that the
   game puts each penguin through the weather of every turn, and can't end before the last. Unless
   you sleep you're shown every turn, and one beside a father lasts three remarks or until
-  `/shuffle`, with more time only while he waits for your version of a rumour.
+  `/shuffle`, with one line more each time that he asks for your version of a rumour.
 - **Comfort.** It's proved that a father keeps your first line that he takes as comfort, whatever
   happens afterwards, and that whenever you come beside him again he quotes it, or in the wind says
   "You. Were. Kind." It's proved that comfort starts no rumour unless "my" or "our" is among the

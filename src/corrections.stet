@@ -3,6 +3,8 @@ part of game
 
 // Whether a remark puts a "not" before a word of his last rumour, as in "my sister isn't missing".
 fn Game.is_denial(self, remark: Wording) -> Bool {
+  claim if result { not remark.words.is_empty() }
+
   denied = remark.words.filter(word => word.is_denied)
   @last_told() is some(rumour) and mentions(rumour.wording, denied)
 }
@@ -13,6 +15,7 @@ fn Game.hear_doubt(edit self, said: Wording) {
 
 fn Game.hear_correction(edit self, said: Wording) {
   claim before Ledger.say(_, teller, _, wording) { teller == you and wording == said }
+  claim said.words.is_empty() or starts_no_dispute(old self, self)
 
   rumour = @told_about(said.words) else @last_told() else return @hear_remark(said)
   if not said.words.is_empty() { return @accept_correction(rumour, said) }

@@ -154,6 +154,13 @@ pub fn Game.respond(edit self, typed: Str) {
     }
   }
 
+  // He waits for your version for one line only, so that can't hold up the huddle.
+  claim if old @stage is :storm
+      and old @meeting.disputed is not none
+      and intent.said_to((old self).penguin(), typed) returns (meant, _) {
+    meant is :help | :look | :unknown_command | :quit | :shuffle or @meeting.disputed is none
+  }
+
   // However the storm ends, each father murmurs one thing, and after that nobody speaks.
   claim if old @stage is :storm {
     @stage is :storm or shows_ending(old self, self)
@@ -208,6 +215,7 @@ fn Game.shuffle(edit self) {
   proved require @stage is :storm
   claim before Ledger.say(_, teller, _, _) { teller != you }
   claim moves_on(old self, self)
+  claim starts_no_dispute(old self, self)
   claim if @stage is :storm {
     brings_up_kindness(old self, self)
   } else {

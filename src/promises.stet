@@ -12,6 +12,10 @@ spec fn stays(before: Game, after: Game, remarks: Int) -> Bool {
     and after.meeting.remarks == before.meeting.remarks + remarks
 }
 
+spec fn starts_no_dispute(before: Game, after: Game) -> Bool {
+  before.meeting.disputed is not none or after.meeting.disputed is none
+}
+
 // You go on to the next father, with all your remarks to make, and see each turn on the way there.
 // After the last turn, the storm clears.
 spec fn moves_on(before: Game, after: Game) -> Bool {

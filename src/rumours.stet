@@ -2,6 +2,8 @@
 part of game
 
 fn mentions(wording: Wording, about: [Word]) -> Bool {
+  claim if result { not about.is_empty() }
+
   forms = Set.of(about.map(word => word.meaning.form))
   wording.words.any(word => forms.has(word.meaning.form))
 }
