@@ -43,6 +43,8 @@ sometimes take you the wrong way, and the commands are there for when it matters
 The proofs run from the line that the game is given to the lines that it hands back. Cleaning up
 what you type, guessing what you mean, picking out its telling words and printing are only tested,
 partly by reading back the transcripts of generated games. So is that the game never crashes.
+The proofs cover the game's methods, which are all that main calls. They wouldn't stop main from
+changing the game by a new function that isn't a method.
 
 - **Rumours.** It's proved that each entry in the ledger of tellings traces back, through fathers
   who stood side by side and in the order of time, to a line that you typed or to a penguin's own
@@ -51,6 +53,9 @@ partly by reading back the transcripts of generated games. So is that the game n
   that a penguin supplied. When he confides a rumour to you, his line has the ledger's text in it.
   That no rumour reaches you any other way, that your remarks do get round, and his account of who
   told him are only tested.
+- **Small talk.** It's proved that a line that he takes as small talk is never passed on. Nor is one
+  that he takes as a question about his worry or another father, unless he has asked for your
+  version and it doesn't open as a question. Recognising those lines is only tested.
 - **Fair turns.** It's proved that the plan gives everyone, including you, eight turns in the middle
   and six in the wind, never more than three running, and a place of his own. It's proved that the
   game puts each penguin through the weather of every turn, and can't end before the last. Unless
