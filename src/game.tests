@@ -798,3 +798,23 @@ test "he only says that a rumour has changed if it has" {
     _ = game.reply("Any news?")
   }
 }
+
+// How the words of one remark travelled, a telling to a line, without the remark itself.
+fn journey_of(remark: Str) -> Text {
+  (storm_after([remark]).cut_text("You told Wick: \"{remark}\"\n").1 else "").trim()
+}
+
+test "an irregular verb comes back as a real word" {
+  (remark, real_form) = each(
+    ("I fed the cat", "The cat is feeding at sea"),
+    ("I met a sailor", "The sailor is meeting at sea"),
+    ("I paid the rent", "The rent is paying at sea"),
+    ("My aunt sent a letter", "Somebody's aunt is sending at sea"),
+  )
+
+  journey = journey_of(remark)
+  expect journey.contains(real_form)
+  for made_up in [" fing", "metting", "paiding", "the sent"] {
+    expect not journey.contains(made_up)
+  }
+}
