@@ -163,3 +163,97 @@ test "his name between two clauses leaves their comma" {
   second = each("very few dogs do", "so Anna left", "babies cry")
   expect to_wick("{first}, Wick, {second}") == "{first}, {second}"
 }
+
+// Each verb's plain form, the one after "she", its past, its participle and its "-ing".
+const conjugations = """
+  arise arises arose arisen arising, beat beats beat beaten beating,
+  become becomes became become becoming, begin begins began begun beginning,
+  bend bends bent bent bending, bet bets bet bet betting, bind binds bound bound binding,
+  bite bites bit bitten biting, bleed bleeds bled bled bleeding, blow blows blew blown blowing,
+  break breaks broke broken breaking, breed breeds bred bred breeding,
+  bring brings brought brought bringing, build builds built built building,
+  burn burns burnt burnt burning, burst bursts burst burst bursting, buy buys bought bought buying,
+  cast casts cast cast casting, catch catches caught caught catching,
+  choose chooses chose chosen choosing, cling clings clung clung clinging,
+  come comes came come coming, cost costs cost cost costing, creep creeps crept crept creeping,
+  cut cuts cut cut cutting, deal deals dealt dealt dealing, dig digs dug dug digging,
+  draw draws drew drawn drawing, dream dreams dreamt dreamt dreaming,
+  drink drinks drank drunk drinking, drive drives drove driven driving, eat eats ate eaten eating,
+  fall falls fell fallen falling, feed feeds fed fed feeding, feel feels felt felt feeling,
+  fight fights fought fought fighting, find finds found found finding, flee flees fled fled fleeing,
+  fling flings flung flung flinging, fly flies flew flown flying,
+  forbid forbids forbade forbidden forbidding, forget forgets forgot forgotten forgetting,
+  forgive forgives forgave forgiven forgiving, freeze freezes froze frozen freezing,
+  get gets got gotten getting, give gives gave given giving, go goes went gone going,
+  grind grinds ground ground grinding, grow grows grew grown growing, hang hangs hung hung hanging,
+  hear hears heard heard hearing, hide hides hid hidden hiding, hit hits hit hit hitting,
+  hold holds held held holding, hurt hurts hurt hurt hurting, keep keeps kept kept keeping,
+  kneel kneels knelt knelt kneeling, know knows knew known knowing, lay lays laid laid laying,
+  lead leads led led leading, lean leans leant leant leaning, leap leaps leapt leapt leaping,
+  learn learns learnt learnt learning, leave leaves left left leaving, lend lends lent lent lending,
+  let lets let let letting, lie lies lied lain lying, lose loses lost lost losing,
+  make makes made made making, mean means meant meant meaning, meet meets met met meeting,
+  mistake mistakes mistook mistaken mistaking, overhear overhears overheard overheard overhearing,
+  pay pays paid paid paying, put puts put put putting, quit quits quit quit quitting,
+  read reads read read reading, ride rides rode ridden riding, rise rises rose risen rising,
+  run runs ran run running, say says said said saying, see sees saw seen seeing,
+  seek seeks sought sought seeking, sell sells sold sold selling, send sends sent sent sending,
+  set sets set set setting, sew sews sewed sewn sewing, shake shakes shook shaken shaking,
+  shed sheds shed shed shedding, shine shines shone shone shining, shoot shoots shot shot shooting,
+  show shows showed shown showing, shrink shrinks shrank shrunk shrinking,
+  shut shuts shut shut shutting, sing sings sang sung singing, sink sinks sank sunk sinking,
+  sit sits sat sat sitting, sleep sleeps slept slept sleeping, slide slides slid slid sliding,
+  smell smells smelt smelt smelling, speak speaks spoke spoken speaking,
+  speed speeds sped sped speeding, spell spells spelt spelt spelling,
+  spend spends spent spent spending, spill spills spilt spilt spilling,
+  spin spins spun spun spinning, spit spits spat spat spitting, split splits split split splitting,
+  spoil spoils spoilt spoilt spoiling, spread spreads spread spread spreading,
+  stand stands stood stood standing, steal steals stole stolen stealing,
+  stick sticks stuck stuck sticking, sting stings stung stung stinging,
+  stink stinks stank stunk stinking, strike strikes struck struck striking,
+  swear swears swore sworn swearing, sweep sweeps swept swept sweeping,
+  swim swims swam swum swimming, swing swings swung swung swinging, take takes took taken taking,
+  teach teaches taught taught teaching, tell tells told told telling,
+  think thinks thought thought thinking, throw throws threw thrown throwing,
+  tread treads trod trodden treading, understand understands understood understood understanding,
+  wake wakes woke woken waking, wear wears wore worn wearing, weave weaves wove woven weaving,
+  weep weeps wept wept weeping, win wins won won winning, write writes wrote written writing
+  """
+
+// The plain forms of these are nouns to a penguin, or in the case of "tears", crying.
+const partial_conjugations = """
+  bore borne bearing, lit lighting, rang rung ringing, sprang sprung springing,
+  tear tore torn tearing, wound winding
+  """
+
+test "every form of an irregular verb is a real form of it in a rumour, whoever did it" {
+  set_time_limit(120s)
+  for verb in "{conjugations},{partial_conjugations}".split(',') {
+    real_forms = verb.words().list()
+    for typed in real_forms[..real_forms.size - 1] {
+      for doer in ["I", "She", "You", "We have", "My aunt", "The cook", "The cold", "Then Anna"] {
+        found = parse("{doer} {typed} a letter").words.filter(word => word.spelling == typed)
+        expect found.size == if lexicon.is_small(typed) { 0 } else { 1 }
+        for word in found {
+          is_by_design = word.meaning.form is "asleep" | "awake" | "quarrelling"
+          expect not word.is_noun() and (real_forms.has(word.meaning.form) or is_by_design)
+        }
+      }
+    }
+  }
+}
+
+test "after a, the or my, a word that could be a verb is a noun" {
+  noun = each("spoke", "rose", "shot", "cut", "swing", "shed")
+  for lead in ["I saw a", "the", "my", "my old", "my sister's"] {
+    word = last_word("{lead} {noun}")
+    expect word.is_noun() and word.meaning.form == noun
+  }
+
+  expect last_word(each("my garden shed", "on solid ground")).is_noun()
+}
+
+test "a verb has the same form after she as after I" {
+  verb = each("knit", "stop", "hug", "drop", "agree", "sneeze", "juggle", "hum", "visit")
+  expect forms("she {verb}s") == forms("I {verb}")
+}
