@@ -39,6 +39,11 @@ or "our", as "I'm sorry, my dog died too" does. He can't tell a possession from 
 The penguins go by phrases and a small English vocabulary, and guess at the rest. They will
 sometimes take you the wrong way, and the commands are there for when it matters.
 
+- **Verbs.** They have a list of about 130 irregular verbs, and a rarer one may still come back as a
+  non-word. The commonest, such as "went", "took" and "bit", are small words and are dropped, and
+  "slept", "woke" and "fought" come back as "asleep", "awake" and "quarrelling". After "a", "the" or
+  "my", a word such as "spoke" is a noun, but in "my bike spoke" it's taken for a verb.
+
 ## What's proved, and what's tested
 The proofs run from the line that the game is given to the lines that it hands back. Cleaning up
 what you type, guessing what you mean, picking out its telling words and printing are only tested,

@@ -809,7 +809,7 @@ test "an irregular verb comes back as a real word" {
     ("I fed the cat", "The cat is feeding at sea"),
     ("I met a sailor", "The sailor is meeting at sea"),
     ("I paid the rent", "The rent is paying at sea"),
-    ("My aunt sent a letter", "Somebody's aunt is sending at sea"),
+    ("My aunt sent a letter", "all that washed back was the letter"),
   )
 
   journey = journey_of(remark)

@@ -97,6 +97,40 @@ const plain_verbs = """
   understand agree share borrow lend count drop hatch melt freeze blow shine sink float wander
   """
 
+// The forms of irregular verbs that the lists above don't give, written as `states` are. They're
+// kept apart, because "a spoke" is a noun and "Drew" is a name.
+const irregular_verbs = """
+  arise/arises/arose/arisen=arising beat/beats=beating beaten become/becomes/became=becoming
+  begin/begins/began/begun=beginning bend/bends/bent=bending bet/bets=betting
+  bind/binds/bound=binding bitten bleed/bleeds/bled=bleeding blew/blown=blowing bore/borne=bearing
+  breed/breeds/bred=breeding brought=bringing burst/bursts=bursting cast/casts=casting
+  chose=choosing chosen cling/clings/clung=clinging cost/costs=costing creep/creeps/crept=creeping
+  cut/cuts=cutting deal/deals/dealt=dealing dig/digs/dug=digging drew=drawing drawn driven drunk
+  fed=feeding fights=fighting flee/flees/fled=fleeing fling/flings/flung=flinging flown=flying
+  forbid/forbids/forbade=forbidding forbidden forgive/forgives/forgave=forgiving forgiven
+  froze=freezing frozen gotten=getting grind/grinds/ground=grinding grown=growing hears=hearing
+  held=holding hit/hits=hitting hung=hanging kneel/kneels/knelt=kneeling known lain=lying
+  lay/lays/laid=laying lead/leads/led=leading lean/leans/leant=leaning leap/leaps/leapt=leaping
+  lent=lending lied=lying lit=lighting met=meeting mistake/mistakes/mistook=mistaking
+  overhear/overhears/overheard=overhearing paid=paying quit/quits=quitting rang/rung=ringing
+  ridden=riding rise/rises/rose/risen=rising sank=sinking sunk seek/seeks/sought=seeking
+  sells=selling sent=sending set/sets=setting sewed/sewn=sewing shake/shakes/shook=shaking shaken
+  shed/sheds=shedding shone=shining shoot/shoots/shot=shooting show/shows/showed/shown=showing
+  shrink/shrinks/shrank/shrunk=shrinking slide/slides/slid=sliding smelt=smelling
+  speed/speeds/sped=speeding spell/spells/spelt=spelling spent=spending spill/spills/spilt=spilling
+  spin/spins/spun=spinning spit/spits/spat=spitting split/splits=splitting
+  spoil/spoils/spoilt=spoiling spoke/spoken=speaking sprang/sprung=springing
+  spread/spreads=spreading stick/sticks=sticking stuck sting/stings/stung=stinging
+  stink/stinks/stank/stunk=stinking strike/strikes/struck=striking swear/swears/swore/sworn=swearing
+  sweep/sweeps/swept=sweeping swing/swings/swung=swinging swum=swimming tear/tore=tearing torn
+  threw=throwing thrown tread/treads/trod/trodden=treading understood=understanding
+  wakes/woken=waking weave/weaves/wove=weaving woven weep/weeps/wept=weeping wore=wearing worn
+  wound=winding written
+  """
+
+// Of those, these are more often nouns, as in "the garden shed".
+const usual_nouns = "deal ground lead mistake shed show speed spell stick swing wound"
+
 // These are names, but not of people.
 const calendar = """
   Monday Tuesday Wednesday Thursday Friday Saturday Sunday January February March April June July
@@ -144,6 +178,13 @@ const small = Set.of(small_words.words().map(word => "{word}"))
 const qualifiers = Set.of(small_qualifiers.words().map(word => "{word}"))
 const verbs = Set.of(plain_verbs.words().map(word => "{word}"))
 const entries = all_entries()
+const irregulars = all_irregulars()
+
+fn all_irregulars() -> Map<Text, Entry> {
+  var known = Map<Text, Entry>()
+  add(edit known, irregular_verbs, :state)
+  known
+}
 
 fn all_entries() -> Map<Text, Entry> {
   var known = Map<Text, Entry>()
@@ -194,6 +235,8 @@ pub fn is_qualifier(word: Str) -> Bool {
 }
 
 pub fn is_verb(word: Str) -> Bool { verbs.has(word) or verbs.has(word.trim_suffix("s")) }
+pub fn irregular_verb(word: Str) -> Entry? { irregulars.get(word) }
+pub fn is_usually_noun(word: Str) -> Bool { usual_nouns.words().has(word.trim_suffix("s")) }
 
 // Takes a word in lower case. The plural of a noun finds the noun.
 pub fn look_up(word: Str) -> Entry? {

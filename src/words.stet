@@ -171,8 +171,9 @@ fn parse_clause(tokens: [Token]) -> List<Word> {
     word = Word { ..understand(this, cue, tokens.get(at + 1)), is_denied }
     is_denied = false
 
-    // An adjective doesn't use up the "my" of "my old dog".
-    if word.is_noun() or cue is not (:my_noun | :noun) {
+    // An adjective doesn't use up the "my" of "my old dog", unless no noun is coming, as in "the
+    // cold froze my feet".
+    if word.is_noun() or cue is not (:my_noun | :noun) or opens_with_deed(tokens[at + 1..]) {
       cue = if this.ending == "s" and cue is :my_noun { :my_noun } else { :anything }
     }
 
@@ -181,6 +182,14 @@ fn parse_clause(tokens: [Token]) -> List<Word> {
 
   words
 }
+
+fn opens_with_deed(tokens: [Token]) -> Bool {
+  [verb, next, ..] = tokens else return false
+  (lexicon.is_verb(verb.lower) or lexicon.irregular_verb(verb.lower) is not none)
+    and is_article(next)
+}
+
+fn is_article(this: Token) -> Bool { cue_after(this.lower) is some(:my_noun | :noun) }
 
 fn is_passed_over(this: Token, cue: Cue) -> Bool {
   if this.lower is "like" { return cue is not :verb }
@@ -241,9 +250,15 @@ fn guess(word: Str, cue: Cue, next: read Token?) -> Entry {
     word.size > 5 and ["ful", "ous", "less", "able", "ible"].any(ending => word.ends_with(ending))
   is_participle = word.size > 4 and (word.ends_with("ing") or word.ends_with("ed"))
   if is_adjective or cue is :quality { return Entry { kind: :state, form: word } }
+
+  has_object = next is some(after) and is_article(after)
+  if not is_after_article and lexicon.irregular_verb(word) is some(verb) {
+    is_deed = cue is :verb or has_object or not lexicon.is_usually_noun(word)
+    return if is_deed { verb } else { Entry { kind: :thing, form: word } }
+  }
+
   if is_participle and not is_after_article {
     // "I mended the fence" leaves something mended, but "I sneezed" leaves somebody sneezing.
-    has_object = next is some(after) and cue_after(after.lower) is some(:my_noun | :noun)
     is_active = cue is :verb and not has_object
     return Entry { kind: :state, form: if is_active { with_ing(word) } else { word } }
   }
@@ -259,25 +274,20 @@ fn with_ing(verb: Str) -> Text {
   if verb.ends_with("ing") and verb.size > 5 { return verb }
   if verb.size == 3 and verb.ends_with("ie") { return "{verb[..1]}ying" }
   if verb.ends_with("ee") or verb.ends_with("eed") or verb.ends_with("ss") { return "{verb}ing" }
-  for (ending, start) in [
-    ("ied", "y"),
-    ("ies", "y"),
-    ("ed", ""),
-    ("es", ""),
-    ("e", ""),
-    ("s", ""),
-  ] {
+  if verb.ends_with("ees") { return "{verb.trim_suffix("s")}ing" }
+  for (ending, start) in [("ied", "y"), ("ies", "y"), ("ed", ""), ("es", ""), ("e", "")] {
     if verb.strip_suffix(ending) is some(stem) { return "{stem}{start}ing" }
   }
 
   // A short verb such as "knit" doubles its last letter.
-  shape = verb.bytes.map(letter => "aeiou".has(letter))
+  stem = verb.trim_suffix("s")
+  shape = stem.bytes.map(letter => "aeiou".has(letter))
   is_short = shape.count(is_vowel => is_vowel) == 1 and shape.last_items(2) == [true, false]
-  if is_short and verb.last_bytes(1) is "b" | "d" | "g" | "m" | "n" | "p" | "t" {
-    return "{verb}{verb.last_bytes(1)}ing"
+  if is_short and stem.last_bytes(1) is "b" | "d" | "g" | "m" | "n" | "p" | "t" {
+    return "{stem}{stem.last_bytes(1)}ing"
   }
 
-  "{verb}ing"
+  "{stem}ing"
 }
 
 fn looks_plural(noun: Str) -> Bool {

@@ -227,7 +227,7 @@ const partial_conjugations = """
   """
 
 test "every form of an irregular verb is a real form of it in a rumour, whoever did it" {
-  set_time_limit(120s)
+  var wrong = List<Text>()
   for verb in "{conjugations},{partial_conjugations}".split(',') {
     real_forms = verb.words().list()
     for typed in real_forms[..real_forms.size - 1] {
@@ -236,11 +236,15 @@ test "every form of an irregular verb is a real form of it in a rumour, whoever 
         expect found.size == if lexicon.is_small(typed) { 0 } else { 1 }
         for word in found {
           is_by_design = word.meaning.form is "asleep" | "awake" | "quarrelling"
-          expect not word.is_noun() and (real_forms.has(word.meaning.form) or is_by_design)
+          if word.is_noun() or not (real_forms.has(word.meaning.form) or is_by_design) {
+            wrong.push("{doer} {typed}: {word.meaning.form}")
+          }
         }
       }
     }
   }
+
+  expect wrong == []
 }
 
 test "after a, the or my, a word that could be a verb is a noun" {
