@@ -818,3 +818,26 @@ test "an irregular verb comes back as a real word" {
     expect not journey.contains(made_up)
   }
 }
+
+test "a name that opens a line goes round as a name" {
+  (remark, name) = each(
+    ("Sally is ill", "Sally"),
+    ("Tom loves soup", "Tom"),
+    ("Anna had a baby", "Anna"),
+    ("Emily keeps bees", "Emily"),
+  )
+
+  journey = journey_of(remark)
+  expect journey.contains("Osk told Barnaby: \"{name} ")
+  expect not journey.contains(name.lower_ascii()) and not journey.contains("he {name}")
+  expect journey_of("Sally is ill").contains(
+    "Osk told Barnaby: \"Sally is ill at sea, and we have all been saving them a place.\""
+  )
+}
+
+test "a butterfly goes round as a moth does, and an adverb doesn't" {
+  like_a_moth = journey_of("I saw a moth").replace("moth", "butterfly").replace("Moth", "Butterfly")
+  expect journey_of("I saw a butterfly") == like_a_moth
+  expect like_a_moth.starts_with("Wick told Osk: \"Butterfly.\"")
+  expect journey_of("Sadly my dog died").starts_with("Wick told Osk: \"Dog. Died.\"")
+}
