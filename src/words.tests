@@ -261,3 +261,39 @@ test "a verb has the same form after she as after I" {
   verb = each("knit", "stop", "hug", "drop", "agree", "sneeze", "juggle", "hum", "visit")
   expect forms("she {verb}s") == forms("I {verb}")
 }
+
+const predicates = """
+  is ill, was here, had a baby, has gone, isn't well, didn't come, can swim, won't eat, will come,
+  keeps bees, went home, said so, takes sugar, loves soup, enjoys soup, misses me, died, lost a hat,
+  sings, found a key, helps me, carries wood, watches birds, sent a letter, digs, quit, sneezed
+  """
+
+test "a capitalised word that opens a line is a name before any kind of verb, however it ends" {
+  name = each("Tom", "Anna", "Sally", "Emily", "Holly", "James", "Irving", "Drew", "Rose", "Zoë")
+  for rest in predicates.split(',').map(predicate => " {predicate.trim()}") + ["'s ill", "'ll go"] {
+    first = parse(name + rest).words.first()
+    expect first?.spelling == name and first?.article == :bare and first?.meaning.kind == :person
+  }
+}
+
+test "with no verb after it, or one that no name could have, it isn't a name" {
+  line = each("Pickles for tea", "Chronic pain", "Tastes like soup", "Taxes are high", "Kept going")
+  more = each("Started cooking", "Knitting is fun", "Super sorry", "Paid the rent", "Sent help")
+  expect parse("{line}. {more}").words.all(word => word.meaning.kind is not :person)
+}
+
+test "a noun that ends in ly is read as any other is" {
+  noun = each("butterfly", "dragonfly", "belly", "jelly", "lily", "bully", "rally", "assembly")
+  for frame in ["I saw a <it>", "my <it> hurts", "<it>", "I like <it> a lot", "the old <it>"] {
+    found = parse(frame.replace("<it>", noun)).words.map(word => (word.spelling, word.article))
+    with_moth = parse(frame.replace("<it>", "moth")).words
+    expect found == with_moth.map(word => (word.spelling.replace("moth", noun), word.article))
+  }
+}
+
+test "an everyday adverb is dropped, even before a verb" {
+  adverb = each("Sadly", "Finally", "Really", "Luckily", "Honestly", "Probably", "Nearly", "Slowly")
+  for rest in ["my dog died", "met a sailor", "miss my sister", "got home", "was ill"] {
+    expect forms("{adverb} {rest}") == forms(rest)
+  }
+}
