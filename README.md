@@ -43,6 +43,11 @@ sometimes take you the wrong way, and the commands are there for when it matters
   non-word. The commonest, such as "went", "took" and "bit", are small words and are dropped, and
   "slept", "woke" and "fought" come back as "asleep", "awake" and "quarrelling". After "a", "the" or
   "my", a word such as "spoke" is a noun, but in "my bike spoke" it's taken for a verb.
+- **Names.** An unknown word with a capital that opens a line or a clause is a name if a verb that
+  they know comes straight after it, other than "are" or "were". So "Moths eat wool" is about
+  somebody called Moths, and "Sally never calls" still loses Sally. They have a list of everyday
+  adverbs, which are never names, and one of about 30 nouns such as "butterfly". Any other unknown
+  word that ends in "ly", and isn't a name, is dropped.
 
 ## What's proved, and what's tested
 The proofs run from the line that the game is given to the lines that it hands back. Cleaning up

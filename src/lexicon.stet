@@ -52,6 +52,13 @@ const things = """
   computer radio money rent job secret promise string ceiling building meeting wing number
   """
 
+// These are things too. Any other word that ends in "ly" is taken for an adverb, or a name.
+const nouns_in_ly = """
+  butterfly dragonfly firefly mayfly housefly horsefly greenfly damselfly belly underbelly jelly
+  lolly telly welly brolly dolly doily lily holly gully folly bully rally tally ally assembly supply
+  reply anomaly monopoly melancholy
+  """
+
 // In these three lists, "a/b=c" says that the words a and b both go into a rumour as c.
 const heavy_feelings = """
   miss/misses/missed/missing=missing lose/loses/losing/lost=lost die/dies/died/dead/death=gone gone
@@ -131,6 +138,43 @@ const irregular_verbs = """
 // Of those, these are more often nouns, as in "the garden shed".
 const usual_nouns = "deal ground lead mistake shed show speed spell stick swing wound"
 
+// The lists above have these beside a verb, or as a verb that they seldom are.
+const seldom_verbs = "dead death afraid sick ill pain sorry asleep awake like"
+
+// The verbs that are small words, or nouns. Like `plain_verbs`, they take the usual endings.
+const other_verbs = """
+  go went get got make made take took come came give gave put keep kept let say said tell told ask
+  talk know knew think thought mean meant see saw look hear heard feel felt seem want wish use try
+  happen guess suppose believe sound thank work ring reply
+  """
+
+// "Are" and "were" aren't here, since no one person's name comes before them.
+const auxiliaries = """
+  is was has had does did can cannot could will would shall should may might must ought isnt wasnt
+  hasnt hadnt doesnt didnt cant couldnt wont wouldnt shant shouldnt mustnt
+  """
+
+// These are never names, even in "Finally got home". A few of them are adjectives.
+const adverbs = """
+  absolutely accidentally actually admittedly amazingly angrily annoyingly apparently badly barely
+  basically bravely briefly calmly carefully certainly chilly clearly completely constantly
+  currently daily deeply definitely deliberately desperately early easily entirely especially
+  essentially eventually evidently exactly extremely fairly finally firstly foolishly fortunately
+  frankly frequently freshly friendly fully funnily generally gently genuinely gladly gradually
+  happily hardly highly honestly hopefully ideally immediately incredibly initially instantly
+  ironically kindly lastly lately likely literally loudly luckily mainly merely miraculously monthly
+  mostly naturally nearly newly nightly normally obviously occasionally oddly officially originally
+  partly perfectly personally politely poorly possibly practically presumably previously probably
+  promptly properly proudly quickly quietly randomly rarely really recently regularly reluctantly
+  repeatedly sadly safely scarcely secondly secretly seriously silently simply sincerely slightly
+  slowly smelly softly sorely strangely strongly stupidly successfully suddenly supposedly surely
+  surprisingly technically terribly thankfully thoroughly totally tragically truly typically
+  ultimately unexpectedly unfortunately unluckily urgently utterly weekly weirdly
+  """
+
+// With a capital these are names, though they're known as other words. "James" would be "jam".
+const also_names = "drew rose lily holly dolly ally james"
+
 // These are names, but not of people.
 const calendar = """
   Monday Tuesday Wednesday Thursday Friday Saturday Sunday January February March April June July
@@ -179,6 +223,22 @@ const qualifiers = Set.of(small_qualifiers.words().map(word => "{word}"))
 const verbs = Set.of(plain_verbs.words().map(word => "{word}"))
 const entries = all_entries()
 const irregulars = all_irregulars()
+const listed_verbs = all_listed_verbs()
+
+fn all_listed_verbs() -> Set<Text> {
+  var listed = Set.of(irregulars.keys())
+  for verb in "{plain_verbs} {other_verbs}".words() { listed.add(verb) }
+
+  // Among the feelings and states, it's the verbs that have an "=".
+  for item in "{heavy_feelings} {glad_feelings} {states}".words() {
+    (spellings, some(_)) = item.cut('=') else continue
+    for spelling in spellings.split('/') {
+      if not seldom_verbs.words().has(spelling) { listed.add(spelling) }
+    }
+  }
+
+  listed
+}
 
 fn all_irregulars() -> Map<Text, Entry> {
   var known = Map<Text, Entry>()
@@ -196,6 +256,7 @@ fn all_entries() -> Map<Text, Entry> {
   add(edit known, places, :place)
   add(edit known, times, :time)
   add(edit known, things, :thing)
+  add(edit known, nouns_in_ly, :thing)
   add(edit known, heavy_feelings, :feeling, mood: :heavy)
   add(edit known, glad_feelings, :feeling, mood: :glad)
   add(edit known, states, :state)
@@ -237,6 +298,33 @@ pub fn is_qualifier(word: Str) -> Bool {
 pub fn is_verb(word: Str) -> Bool { verbs.has(word) or verbs.has(word.trim_suffix("s")) }
 pub fn irregular_verb(word: Str) -> Entry? { irregulars.get(word) }
 pub fn is_usually_noun(word: Str) -> Bool { usual_nouns.words().has(word.trim_suffix("s")) }
+pub fn is_adverb(word: Str) -> Bool { adverbs.words().has(word) }
+pub fn is_also_name(word: Str) -> Bool { also_names.words().has(word) }
+
+// Whether it's any form of a verb in any of the lists.
+pub fn is_known_verb(word: Str) -> Bool {
+  if listed_verbs.has(word) or auxiliaries.words().has(word) { return true }
+  for (ending, replaced) in verb_endings {
+    stem = word.strip_suffix(ending) else continue
+    if listed_verbs.has("{stem}{replaced}") { return true }
+
+    last = stem.last_bytes(1)
+    if stem.ends_with(last.repeat(2)) and listed_verbs.has(stem.trim_suffix(last)) { return true }
+  }
+
+  false
+}
+
+const verb_endings = [
+  ("s", ""),
+  ("es", ""),
+  ("ies", "y"),
+  ("ed", ""),
+  ("ed", "e"),
+  ("ied", "y"),
+  ("ing", ""),
+  ("ing", "e"),
+]
 
 // Takes a word in lower case. The plural of a noun finds the noun.
 pub fn look_up(word: Str) -> Entry? {

@@ -136,7 +136,7 @@ pub fn Wording.names_something_of_yours(self) -> Bool {
         continue
       } else if lexicon.is_small(this.lower) or this.ending == "t" {
         is_after_my = false
-      } else if is_after_my and not is_passed_over(this, :my_noun) {
+      } else if is_after_my and not is_passed_over(this, :my_noun, none) {
         return true
       }
     }
@@ -163,12 +163,13 @@ fn parse_clause(tokens: [Token]) -> List<Word> {
   for at, this in tokens {
     if this.ending == "t" or this.lower is "not" | "never" | "dont" | "isnt" { is_denied = true }
     if this.ending == "t" { continue }
-    if is_passed_over(this, cue) {
+    next = tokens.get(at + 1)
+    if is_passed_over(this, cue, next) {
       cue = if this.ending == "m" { :quality } else { cue_after(this.lower) else cue }
       continue
     }
 
-    word = Word { ..understand(this, cue, tokens.get(at + 1)), is_denied }
+    word = Word { ..understand(this, cue, next), is_denied }
     is_denied = false
 
     // An adjective doesn't use up the "my" of "my old dog", unless no noun is coming, as in "the
@@ -191,11 +192,13 @@ fn opens_with_deed(tokens: [Token]) -> Bool {
 
 fn is_article(this: Token) -> Bool { cue_after(this.lower) is some(:my_noun | :noun) }
 
-fn is_passed_over(this: Token, cue: Cue) -> Bool {
+fn is_passed_over(this: Token, cue: Cue, next: read Token?) -> Bool {
   if this.lower is "like" { return cue is not :verb }
   if lexicon.is_small(this.lower) { return true }
-  is_adverb = this.lower.ends_with("ly") and (cue is :opening or not is_capitalised(this.typed))
-  is_adverb and lexicon.look_up(this.lower) is none
+  if not this.lower.ends_with("ly") or lexicon.look_up(this.lower) is not none { return false }
+
+  // It's an adverb, unless it's a name.
+  if cue is :opening { not is_name(this, cue, next) } else { not is_capitalised(this.typed) }
 }
 
 fn understand(this: Token, cue: Cue, next: read Token?) -> Word {
@@ -205,7 +208,7 @@ fn understand(this: Token, cue: Cue, next: read Token?) -> Word {
   }
 
   known = lexicon.look_up(this.lower)
-  if known is none and is_name(this, cue, next) {
+  if (known is none or lexicon.is_also_name(this.lower)) and is_name(this, cue, next) {
     meaning = if cue is :whereabouts | :verb {
       Entry { kind: :place, form: this.typed }
     } else {
@@ -235,8 +238,13 @@ fn understand(this: Token, cue: Cue, next: read Token?) -> Word {
 fn is_name(this: Token, cue: Cue, next: read Token?) -> Bool {
   if lexicon.is_verb(this.lower) { return false }
   if not is_capitalised(this.typed) or cue is :my_noun | :noun | :quality { return false }
-  if cue is not :opening or this.ending == "s" { return true }
+  if cue is not :opening or this.ending is "s" | "ll" | "d" { return true }
+
+  // Any word may have a capital here, so the next one has to decide.
+  if lexicon.is_adverb(this.lower) { return false }
   following = next else return false
+  is_unknown = not lexicon.is_known_verb(this.lower) or lexicon.is_also_name(this.lower)
+  if is_unknown and lexicon.is_known_verb(following.lower + following.ending) { return true }
   not looks_plural(this.lower)
     and not this.lower.ends_with("ing")
     and (following.lower is "is" | "was" | "has" | "and" or following.lower.ends_with("ed"))
