@@ -841,3 +841,39 @@ test "a butterfly goes round as a moth does, and an adverb doesn't" {
   expect like_a_moth.starts_with("Wick told Osk: \"Butterfly.\"")
   expect journey_of("Sadly my dog died").starts_with("Wick told Osk: \"Dog. Died.\"")
 }
+
+test "cruelty is answered as an insult, and is neither kept nor passed on" {
+  cruelty = each(
+    "I hope you die",
+    "I hope your egg breaks",
+    "You'll be a terrible father",
+    "You are doing it wrong",
+    "I don't care about you",
+    "I'm not proud of you",
+  )
+
+  shown = storm_after([cruelty] + shuffles(8))
+  expect shown.starts_with("    Wick: That's the cold talking.\n")
+  expect shown.contains(voices.of(:wick).hello_again) and not shown.contains(cruelty)
+  expect shown == storm_after(["I hate you"] + shuffles(8))
+}
+
+test "comfort with a not or a sad word in it is still comfort" {
+  comfort = each(
+    "I hope you don't die",
+    "I hope you find your missing brother",
+    "You'll be a good father",
+    "Don't worry",
+    "You're not alone",
+    "I don't think it's your fault",
+    "/comfort I hope you die",
+  )
+
+  expect storm_after([comfort] + shuffles(8))
+    .contains("Wick: It's you! You said, \"{comfort.trim_prefix("/comfort ")}.\"")
+}
+
+test "cruelty doesn't take back a kindness" {
+  shown = storm_after(["There, there", "I hope you die"] + shuffles(8))
+  expect shown.contains("Wick: It's you! You said, \"There, there.\"")
+}
