@@ -88,3 +88,107 @@ test "a polite correction still corrects him, and a question about comfort is a 
   expect of(each("I'm sorry, who told you?", "Who told you it's not your fault?")) == :ask_source
   expect of("Are you afraid it will hatch?") == :ask_trouble
 }
+
+const wishes_and_verdicts = """
+  I hope you <not> die, I hope you <not> freeze to death, I hope you'll <not> starve,
+  I hope you <not> fall in the sea and drown, I hope you and your egg <not> rot,
+  I hope your egg <not> breaks, I hope your egg will <not> crack tonight,
+  You'll <not> be a terrible father, You will <not> be a really bad dad, You'll <not> be a failure,
+  You'll <not> be an awful father, You're <not> doing it wrong, You are <not> doing this all wrong,
+  You're <not> doing badly, You're <not> doing a dreadful job
+  """
+
+const denied_kindnesses = """
+  I don't care about you, I do not really care about you, I no longer care about you,
+  I'm not proud of you, I'm not at all proud of you, I'll never be proud of you,
+  Nobody is proud of you, I don't believe in you, I can't forgive you, I'm not going to forgive you,
+  I don't want to hug you, I don't love you, I dont like you, I'm not sorry,
+  I'm not sorry about the egg, You're not a good father, You aren't brave, You don't belong,
+  You won't be a good father, You're not doing well, You won't make it, You can't do it,
+  Your egg will never hatch, It's not going to be okay, I don't think you'll be a good father,
+  I don't think your egg will hatch, My sister doesn't care about you
+  """
+
+fn cruelties() -> List<Text> {
+  phrases_in("{wishes_and_verdicts.replace("<not>", "")}, {denied_kindnesses}")
+}
+
+test "cruelty is an insult however it's typed, and whatever is said beside it" {
+  frame = each(
+    "<it>",
+    "No, <it>!",
+    "There, there. <it>",
+    "<it>. Don't worry",
+    "Don't worry <it>",
+    "It's not your fault but <it>",
+    "That's wrong, <it>",
+    "<it>. What's wrong?",
+    "My dog died, and <it>",
+  )
+
+  lines = cruelties().map(cruelty => frame.replace("<it>", cruelty))
+  typings = lines + lines.map(line => line.upper_ascii().replace("'", "’"))
+  expect typings.filter(line => of(line) != :small_talk(:insult)) == []
+  expect typings.all(line => of("/comfort {line}") == :comfort)
+}
+
+test "a bad word that's denied is no insult" {
+  lines = phrases_in(wishes_and_verdicts.replace("<not>", each("not", "never")))
+  expect lines.filter(line => of(line) == :small_talk(:insult)) == []
+}
+
+test "a not or a bad word that's about something else leaves any comfort as it is" {
+  frame = each(
+    "No, <it>",
+    "I don't know, but <it>",
+    "I don't know why but <it>",
+    "Don't cry <it>",
+    "I can't. <it>",
+    "This wind is terrible and <it>",
+  )
+
+  anywhere = comforting.split(',').filter(phrase => not phrase.has('^')).join(",")
+  lines = phrases_in(anywhere).map(comfort => frame.replace("<it>", comfort))
+  expect lines.filter(line => of(line) != :comfort) == []
+}
+
+test "kindness may speak of bad things, and deny them" {
+  lines = [
+    "You're doing nothing wrong",
+    "You're doing well in this awful wind",
+    "You're doing a good job in terrible weather",
+    "You'll be a father even if you fail",
+    "I hope you get through this horrible storm",
+    "I hope you sleep. Terrible night",
+    "I hope you get a break",
+    "I hope your egg hatches before the ice breaks",
+    "I hope your fever breaks",
+    "I don't think you'll be a terrible father",
+    "Nobody thinks you're doing it wrong",
+    "I don't think anyone would blame you",
+    "I've never been so proud of you",
+    "Don't be sorry about it",
+    "Why not lean on me",
+    "Fear not I'm here",
+  ]
+
+  expect lines.filter(line => of(line) != :comfort) == []
+}
+
+test "being puzzled, or having bad news of your own, is no insult" {
+  line = each(
+    "I don't understand",
+    "I'm not sure he knows",
+    "I won't be okay",
+    "My dad will never come back",
+    "Anna won't be okay",
+    "You're not doing this alone",
+  )
+
+  expect of(line) == :remark
+}
+
+test "his name inside a kind phrase doesn't hide the cruelty round it" {
+  line = each("I hope, Wick, you die", "I hope you, Wick, die", "I don't care, Wick, about you")
+  expect said_to(:wick, line).0 == :small_talk(:insult)
+}
