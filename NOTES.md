@@ -27,6 +27,8 @@
 7. Calling a father by his name never changes what he makes of the rest of my line.
 8. Whatever is quoted back as my words is what I typed.
 9. Comfort with no "my" or "our" in it never starts a rumour.
+10. A line that he takes as an insult is never remembered as kindness, and never takes an earlier
+    kindness away.
 
 ## Other rules
 - The storm lasts two laps of the huddle, so that you meet every father twice.
@@ -40,6 +42,10 @@
 - Comfort still counts when the line also asks what's wrong, and he answers that too. Beside "who
   told you?", "any news?" or "that's not true" it has to be about him, so "I'm sorry, that's wrong"
   only corrects him. A line that comforts him never corrects him.
+- One cruel clause makes the whole line an insult, whatever comfort, question or correction is
+  beside it.
+- "It won't be okay" is a kind phrase denied, and so an insult. "I don't understand", "I'm not sure"
+  and bad news of your own, such as "I won't be okay" or "My dad will never come back", aren't.
 - In comfort, "my dear" and "my poor little one" name nothing, and so aren't passed on.
 - The punctuation that sets off his name goes with it. Of two commas round it one stays, unless they
   interrupt a phrase, as in "I'm not, Wick, happy". A command may follow his name.

@@ -48,6 +48,10 @@ sometimes take you the wrong way, and the commands are there for when it matters
   somebody called Moths, and "Sally never calls" still loses Sally. They have a list of everyday
   adverbs, which are never names, and one of about 30 nouns such as "butterfly". Any other unknown
   word that ends in "ly", and isn't a name, is dropped.
+- **Cruelty.** A kind phrase that's itself denied is an insult, as in "I don't care about you". So is
+  "I hope you", "I hope your egg", "You'll be a" or "You're doing", when the clause goes on to one of
+  about 50 plainly bad words that isn't denied. Other cruelty in kind words, such as "I hope you
+  never find him" or "I hope your brother dies", still passes for comfort. `/comfort` always comforts.
 
 ## What's proved, and what's tested
 The proofs run from the line that the game is given to the lines that it hands back. Cleaning up
@@ -76,6 +80,8 @@ changing the game by a new function that isn't a method.
   "You. Were. Kind." It's proved that comfort starts no rumour unless "my" or "our" is among the
   words that he reads in it. Recognising comfort, that it's kept by him alone, and which comfort
   with a "my" is passed on are only tested.
+- **Insults.** It's proved that a line that he takes as an insult gives no father a kindness, takes
+  none away, and isn't passed on. Recognising an insult is only tested.
 - **Names.** It's proved that what's kept as your words or your kindness is the line as you typed
   it, except that a command loses its beginning, and one with no words comforts him with "There,
   there." That just the command is cut off, that your words are quoted rightly in a trail, that his

@@ -136,6 +136,14 @@ pub fn Game.respond(edit self, typed: Str) {
     @storm.mind(father).kindness == ((old @storm).mind(father).kindness else as_kindness(said.text))
   }
 
+  // If he takes it as an insult, nobody has gained a kindness or lost one.
+  claim if old @stage is :storm
+      and intent.said_to((old self).penguin(), typed) returns (:small_talk(:insult), _) {
+    every father in storm.penguins {
+      @storm.mind(father).kindness == (old @storm).mind(father).kindness
+    }
+  }
+
   // Whenever a shuffle brings you to a father whom you've comforted, he brings it up.
   claim if @stage is :storm and @storm.turn != old @storm.turn {
     brings_up_kindness(old self, self)

@@ -2,6 +2,8 @@
 import ./cast { Penguin }
 import ./words { Wording }
 
+part cruelty
+
 // A doubt is a line such as "No, she's fine", which only corrects him if he has just told a rumour.
 pub type Intent =
   | help
@@ -148,6 +150,7 @@ fn heard_as(text: Str, unaddressed: Str) -> Wording {
 pub fn of(typed: Str) -> Intent {
   if typed.is_empty() { return :silence }
   if typed.strip_prefix("/") is some(command) { return of_command(command.cut(' ').0) }
+  if is_cruel(typed) { return :small_talk(:insult) }
 
   if request_in(typed) is some(request) {
     return if comforts_as_well(typed, request) { :comfort } else { request }

@@ -24,8 +24,8 @@ test "comforting him, or asking what's wrong" {
   expect of(kind) == :comfort
   expect of(each("Don't worry, I'll be back", "You'll never be alone")) == :comfort
   expect of(each("What's wrong?", "are you OK")) == :ask_trouble
-  expect of("It's all your fault") == :small_talk(:insult)
-  expect of(each("It won't be okay", "I'll be fine")) == :remark
+  expect of(each("It's all your fault", "It won't be okay")) == :small_talk(:insult)
+  expect of("I'll be fine") == :remark
 }
 
 test "small talk, unless there's news in it" {
@@ -95,7 +95,7 @@ const wishes_and_verdicts = """
   I hope your egg <not> breaks, I hope your egg will <not> crack tonight,
   You'll <not> be a terrible father, You will <not> be a really bad dad, You'll <not> be a failure,
   You'll <not> be an awful father, You're <not> doing it wrong, You are <not> doing this all wrong,
-  You're <not> doing badly, You're <not> doing a dreadful job
+  You're <not> doing badly, You're <not> doing a dreadful job, You're <not> doing the wrong thing
   """
 
 const denied_kindnesses = """
@@ -106,7 +106,7 @@ const denied_kindnesses = """
   I'm not sorry about the egg, You're not a good father, You aren't brave, You don't belong,
   You won't be a good father, You're not doing well, You won't make it, You can't do it,
   Your egg will never hatch, It's not going to be okay, I don't think you'll be a good father,
-  I don't think your egg will hatch, My sister doesn't care about you
+  I don't think your egg will hatch, My sister doesn't care about you, I couldn't be proud of you
   """
 
 fn cruelties() -> List<Text> {
@@ -170,6 +170,12 @@ test "kindness may speak of bad things, and deny them" {
     "Don't be sorry about it",
     "Why not lean on me",
     "Fear not I'm here",
+    "It's not that I don't care about you",
+    "You're doing no wrong",
+    "I hope you neither freeze nor starve",
+    "Tell me how you're doing. What's wrong?",
+    "Tell me how you're doing, what's wrong?",
+    "I forgive you, doesn't matter",
   ]
 
   expect lines.filter(line => of(line) != :comfort) == []
