@@ -877,3 +877,12 @@ test "cruelty doesn't take back a kindness" {
   shown = storm_after(["There, there", "I hope you die"] + shuffles(8))
   expect shown.contains("Wick: It's you! You said, \"There, there.\"")
 }
+
+test "he doesn't call a rumour that he has mended your words" {
+  shown = storm_after(shuffles(5) + ["I miss my sister's kitchen"] + shuffles(4) + ["/who"])
+  expect not shown.contains("your very words")
+  expect shown.contains(
+    "Ansel: Why, you did, out in the wind, 4 shuffles back. I'm afraid it has changed since.\n"
+      + "  What you said to Ansel was: \"I miss my sister's kitchen\"\n"
+  )
+}
