@@ -886,3 +886,30 @@ test "he doesn't call a rumour that he has mended your words" {
       + "  What you said to Ansel was: \"I miss my sister's kitchen\"\n"
   )
 }
+
+// Sometimes the remark is a sentence that he might well mend it back into.
+test "of a rumour that he had from you, he admits any change, and you're shown what you typed" {
+  set_time_limit(120s)
+  var changed = 0, unchanged = 0
+  for seed in 0..12 {
+    var typed = "I miss my sister's kitchen"
+    for _ in 0..4 {
+      var game = Game(seed)
+      game.skip_to(6)
+      game.respond(typed)
+      father = game.meeting.neighbour
+      _ = game.shuffle_to(father)
+      rumour = game.last_told() else break
+      if game.storm.ledger.trail(rumour.heard_in)[1].teller != you { break }
+
+      is_changed = rumour.wording.text != typed
+      answer = text_of(game.reply("/who")).cut_text(" back.").1
+      admission = if is_changed { " I'm afraid it has changed since." } else { "" }
+      expect answer == "{admission}\nWhat you said to {game.name(father)} was: \"{typed}\""
+      if is_changed { changed += 1 } else { unchanged += 1 }
+      typed = rumour.wording.text
+    }
+  }
+
+  expect changed > 0 and unchanged > 0
+}
