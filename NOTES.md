@@ -25,7 +25,7 @@
    memories, around those words.
 6. When the storm clears, each father murmurs one thing to his egg, and it's a thing he remembers.
 7. Calling a father by his name never changes what he makes of the rest of my line.
-8. Whatever is quoted back as my words is what I typed.
+8. Whatever is quoted back as my words, or a father calls my words, is what I typed.
 9. Comfort with no "my" or "our" in it never starts a rumour.
 10. A line that he takes as an insult is never remembered as kindness, and never takes an earlier
     kindness away.
@@ -53,6 +53,8 @@
 - Another father's name is news, as anyone's is, so "Hello, Pell" is passed on if you say it to Wick.
 - A rumour about a father may reach him, and he passes it on as if it were about somebody else.
 - Each penguin lets slip one thing of his own, which goes round like any rumour, even back to him.
+- Asked about a rumour that he had straight from you, he says where and when you told him, and
+  admits it if it has changed since.
 - A correction is a new thing said, so its trail begins with you. It replaces the old version in
   each penguin that it reaches, and is worn by the wind like anything else.
 - A bare "no" makes him ask for your version, and doesn't count towards the shuffle. If you have

@@ -126,7 +126,10 @@ fn Game.account_of(self, rumour: Memory, trail: [Telling]) -> Text {
   place = scenery.whereabouts(huddle.warmth(told.teller, told.turn))
   when = "{place}, {(@storm.turn - told.turn).with_noun("shuffle", "shuffles")} back"
   if told.teller == you {
-    return "Why, you did, {when}. Those were your very words. Weren't they?"
+    // He may have mended it back into just what you said.
+    is_changed = rumour.wording.gist() != told.wording.gist()
+    admission = if is_changed { " I'm afraid it has changed since." } else { "" }
+    return "Why, you did, {when}.{admission}"
   }
 
   var account = "{@name(told.teller)} told me, {when}. What he said was, \"{phrase.with_stop(told.wording.text)}\""
