@@ -913,3 +913,24 @@ test "of a rumour that he had from you, he admits any change, and you're shown w
 
   expect changed > 0 and unchanged > 0
 }
+
+test "he gives no trail for a thing that he never told you" {
+  var game = game_with_rumour(69)
+  question = each("/who dog", "Who told you about my dog?")
+  expect game.reply(question) == [:speech("Osk", "I told you no such thing.")]
+}
+
+test "he traces a thing that he did tell you, or with no subject his last rumour" {
+  var game = game_with_rumour(69)
+  question = each(
+    "/who",
+    "/who sister",
+    "/who started that",
+    "Who told you about that?",
+    "Who told you about my sister?",
+  )
+
+  answer = text_of(game.reply(question))
+  expect answer.starts_with("Wick told me") and answer.contains("He had it from you.")
+  expect answer.ends_with("What you said to Wick was: \"I miss my sister's kitchen\"")
+}
