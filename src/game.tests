@@ -934,3 +934,90 @@ test "he traces a thing that he did tell you, or with no subject his last rumour
   expect answer.starts_with("Wick told me") and answer.contains("He had it from you.")
   expect answer.ends_with("What you said to Wick was: \"I miss my sister's kitchen\"")
 }
+
+// No penguin's own memories have any other form of these words.
+table Subject | told: Str             | word: Str {
+  dog         | "My dog snores"       | "dog"
+  sister      | "I miss my sister"    | "sister"
+  sally       | "Sally is ill"        | "Sally"
+  anna        | "I love Anna"         | "Anna"
+  leeds       | "It rains in Leeds"   | "Leeds"
+  butterfly   | "I saw a butterfly"   | "butterfly"
+  mortgage    | "I hate the mortgage" | "mortgage"
+  tide        | "I watched the tide"  | "tide"
+}
+
+table Asking    | frame: Str {
+  command       | "/who <it>"
+  with_my       | "/who my <it>?"
+  whole         | "/who started that about <it>"
+  plain         | "Who told you about <it>?"
+  hesitant      | "Where did you hear about, um, the <it>"
+  subject_first | "That bit about <it>, who told you?"
+  with_comfort  | "I'm sorry about your egg. Who told you about <it>?"
+}
+
+data Inquiry { told: Subject, asked: Subject, asking: Asking, is_lower: Bool }
+
+test "asked about something, he traces his last rumour with it in, or says there was none" (
+  seed: Int,
+  first: Inquiry,
+  more: List<Inquiry>,
+) {
+  set_time_limit(120s)
+  var game = Game(seed), at = 0
+  script = [first] + more
+  while not game.storm.is_last_turn() {
+    inquiry = script[at % script.size]
+    at += 1
+    word = inquiry.asked.word
+    question = inquiry.asking.frame.replace("<it>", word)
+    game.respond(inquiry.told.told)
+    game.expect_trail_of(word, if inquiry.is_lower { question.lower_ascii() } else { question })
+    game.respond("Any news?")
+  }
+}
+
+fn Game.expect_trail_of(edit self, word: Str, question: Str) {
+  latest = copy @heard.last_where(rumour => {
+    said = words.plain(rumour.wording.text)
+    @telling(rumour).teller == @meeting.neighbour and said.words().has(word.lower_ascii())
+  })
+
+  lines = @reply(question)
+  is_in_wind = @warmth() is :wind
+  rumour = latest else {
+    denial = if is_in_wind { "No. Such. Thing." } else { "I told you no such thing." }
+    expect lines.last() == :speech(@penguin().title, denial)
+    expect not text_of(lines).contains("What he said was")
+    return
+  }
+
+  trail = @storm.ledger.trail(rumour.heard_in)
+  expect speeches(lines).last()
+    == if is_in_wind {
+      "{words.capitalised(@name(trail[1].teller))}. Told. Me."
+    } else {
+      @account_of(rumour, trail[1..])
+    }
+}
+
+test "he finds a subject in any of its forms, and anywhere in what he told you" {
+  var game = game_with_rumour(69), plain = game_with_rumour(69)
+  subject = each("sisters", "my SISTER'S kitchen", "miss", "the sea", "saving", "a place")
+  expect game.reply("{each("/who", "Who told you about")} {subject}") == plain.reply("/who")
+}
+
+test "the words that ask, or that comfort him, aren't a subject" {
+  var game = game_with_rumour(69), plain = game_with_rumour(69)
+  question = each(
+    "/who spread that",
+    "/who started the rumour",
+    "/who exactly",
+    "Who started that?",
+    "Who told you about that, friend?",
+    "I'm sorry about your egg. Who told you that?",
+  )
+
+  expect game.reply(question).ends_with(plain.reply("/who"))
+}
