@@ -29,6 +29,8 @@
 9. Comfort with no "my" or "our" in it never starts a rumour.
 10. A line that he takes as an insult is never remembered as kindness, and never takes an earlier
     kindness away.
+11. When I ask who told him about something, any trail that he gives is of a rumour with that thing
+    in it.
 
 ## Other rules
 - The storm lasts two laps of the huddle, so that you meet every father twice.
@@ -53,6 +55,9 @@
 - Another father's name is news, as anyone's is, so "Hello, Pell" is passed on if you say it to Wick.
 - A rumour about a father may reach him, and he passes it on as if it were about somebody else.
 - Each penguin lets slip one thing of his own, which goes round like any rumour, even back to him.
+- One telling word of a subject is enough, even if a penguin supplied it. He traces the rumour with
+  the most of them, and the latest in a tie. "That rumour" is no subject, and nor is what comfort is
+  about, as in "I'm sorry about your egg. Who told you that?"
 - Asked about a rumour that he had straight from you, he says where and when you told him, and
   admits it if it has changed since.
 - A correction is a new thing said, so its trail begins with you. It replaces the old version in

@@ -19,7 +19,7 @@ tells it sooner to someone who has been kind.
 
 | To | Say something like | Or type |
 |-|-|-|
-| trace a rumour | Who told you that? | `/who` |
+| trace a rumour | Who told you that? Who told you about my dog? | `/who`, `/who dog` |
 | correct it | No, she's in Leeds. | `/correct WORDS` |
 | comfort him | It wasn't your fault. | `/comfort WORDS` |
 | draw him out | What's wrong? Any news? | |
@@ -52,6 +52,9 @@ sometimes take you the wrong way, and the commands are there for when it matters
   "I hope you", "I hope your egg", "You'll be a" or "You're doing", when the clause goes on to one of
   about 50 plainly bad words that isn't denied. Other cruelty in kind words, such as "I hope you
   never find him" or "I hope your brother dies", still passes for comfort. `/comfort` always comforts.
+- **Subjects.** When you ask who told him, a subject follows "about", or comes straight after `/who`.
+  If none of its telling words is in a rumour that he has told you, he says so. "Who said my dog
+  died?" names no subject, so he may answer it with his last rumour.
 
 ## What's proved, and what's tested
 The proofs run from the line that the game is given to the lines that it hands back. Cleaning up
@@ -67,6 +70,9 @@ changing the game by a new function that isn't a method.
   that a penguin supplied. When he confides a rumour to you, his line has the ledger's text in it.
   That no rumour reaches you any other way, that your remarks do get round, and his account of who
   told him are only tested.
+- **Asking who told him.** It's proved that when he reads a subject in your question, he only traces
+  a rumour in which he finds a word of it. Reading the subject, finding its words in a rumour and
+  admitting that your words have changed are only tested.
 - **Small talk.** It's proved that a line that he takes as small talk is never passed on. Nor is one
   that he takes as a question about his worry or another father, unless he has asked for your
   version and it doesn't open as a question. Recognising those lines is only tested.

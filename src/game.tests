@@ -1021,3 +1021,13 @@ test "the words that ask, or that comfort him, aren't a subject" {
 
   expect game.reply(question).ends_with(plain.reply("/who"))
 }
+
+test "of two rumours he traces the one that you mean" {
+  var game = game_with_rumour(69), earlier = game_with_rumour(69)
+  game.respond("Any news?")
+  expect game.last_told() != earlier.last_told()
+
+  later_word = (game.last_told() else panic("he has told you two")).wording.words[0].spelling
+  question = each("/who sister", "/who missing sister {later_word}", "Who said I miss my sister?")
+  expect game.reply(question) == earlier.reply("/who")
+}

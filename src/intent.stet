@@ -1,5 +1,6 @@
 // What you mean by a line.
 import ./cast { Penguin }
+import ./lexicon
 import ./words { Wording }
 
 part cruelty
@@ -33,6 +34,7 @@ const asking_source = """
   where did that come from, who did you hear, who did you get, who started, how did you hear,
   ^ who $
   """
+const asking_verbs = "started began spread mentioned passed repeated"
 const asking_news = """
   any news, the news $, ^ news $, whats new, any gossip, ^ gossip $, the gossip, any rumours,
   any rumors, have you heard $, what have you heard, heard anything, what did you hear,
@@ -170,6 +172,45 @@ pub fn request_in(typed: Str) -> Intent? {
   if has_any(line, asking_news) { return :ask_news }
   if has_any(line, correcting) { return :correction }
   if has_any(line, asking_trouble) { :ask_trouble } else { none }
+}
+
+// The telling words of what you ask who told him about. They follow "about", or else are all that
+// follows /who, unless that only finishes the question, as in "/who started that".
+pub fn subject_of(question: Str) -> List<Text> {
+  named = after_about(question) else (if only_asks(question) { "" } else { question })
+  words.subject_words(named).filter(word => word is not ("rumour" | "rumor"))
+}
+
+fn only_asks(question: Str) -> Bool {
+  asks_source(question)
+    or asks_source("who {question}")
+    or (words.split(question.lower_ascii()) is [verb, _, ..] and is_asking_verb(verb))
+}
+
+pub fn is_asking_verb(word: Str) -> Bool { asking_verbs.words().has(word) }
+fn asks_source(text: Str) -> Bool { has_any(as_phrase(text), asking_source) }
+
+// It takes the question's own "about" if there is one, and never that of "I'm sorry about your
+// egg".
+fn after_about(question: Str) -> Text? {
+  clauses = words.split_clauses(question)
+  start = try (clauses.find_where(clause => has_about(clause) and asks_source(clause))
+    else clauses.find_where(clause => has_about(clause) and not is_comfort(clause)))
+
+  var said = List<Text>()
+  for clause in clauses[start..] {
+    said.append(words.split(clause.lower_ascii()))
+    if not leads_on(said[said.size - 1]) { break }
+  }
+
+  " {said.join(" ")} ".cut_text(" about ").1
+}
+
+fn has_about(clause: Str) -> Bool { words.split(clause.lower_ascii()).has("about") }
+
+// A subject goes on past a comma after such a word, as in "about, um, my big, old dog".
+fn leads_on(word: Str) -> Bool {
+  word is "about" | "my" | "our" | "the" | "a" | "um" | "er" | "erm" or lexicon.is_qualifier(word)
 }
 
 fn is_comfort(typed: Str) -> Bool {

@@ -198,3 +198,16 @@ test "his name inside a kind phrase doesn't hide the cruelty round it" {
   line = each("I hope, Wick, you die", "I hope you, Wick, die", "I don't care, Wick, about you")
   expect said_to(:wick, line).0 == :small_talk(:insult)
 }
+
+fn subject(question: Str) -> Text { subject_of(spoken(question)).join(" ") }
+
+test subject {
+  "/who sally"                                        => "sally"
+  "/who my sister's kitchen"                          => "sister kitchen"
+  "/who told you about my dog"                        => "dog"
+  "Who told you about my big, old dog? I miss him"    => "big old dog"
+  "I was thinking about soup. Who told you about Tom" => "tom"
+  "Who told you about that rumour?"                   => ""
+  "Who said my sister is missing?"                    => ""
+  "/who started that"                                 => ""
+}

@@ -164,11 +164,11 @@ const adverbs = """
   happily hardly highly honestly hopefully ideally immediately incredibly initially instantly
   ironically kindly lastly lately likely literally loudly luckily mainly merely miraculously monthly
   mostly naturally nearly newly nightly normally obviously occasionally oddly officially originally
-  partly perfectly personally politely poorly possibly practically presumably previously probably
-  promptly properly proudly quickly quietly randomly rarely really recently regularly reluctantly
-  repeatedly sadly safely scarcely secondly secretly seriously silently simply sincerely slightly
-  slowly smelly softly sorely strangely strongly stupidly successfully suddenly supposedly surely
-  surprisingly technically terribly thankfully thoroughly totally tragically truly typically
+  partly perfectly personally politely poorly possibly practically precisely presumably previously
+  probably promptly properly proudly quickly quietly randomly rarely really recently regularly
+  reluctantly repeatedly sadly safely scarcely secondly secretly seriously silently simply sincerely
+  slightly slowly smelly softly sorely strangely strongly stupidly successfully suddenly supposedly
+  surely surprisingly technically terribly thankfully thoroughly totally tragically truly typically
   ultimately unexpectedly unfortunately unluckily urgently utterly weekly weirdly
   """
 

@@ -101,12 +101,46 @@ fn Game.last_told(self) -> Memory? {
   @heard.last_where(told => @telling(told).teller == @meeting.neighbour)
 }
 
-fn Game.name_source(edit self, question: Wording) {
-  rumour = @told_about(question.words) else @last_told() else {
-    if @warmth() is :wind { return @speak("Told. Me. What?") }
-    return @speak("If you mean what I've been saying, nobody told me. That's all my own.")
+// Returns the last thing that he told you, of those with the most of this subject in them.
+fn Game.told_on(self, subject: [Text]) -> Memory? {
+  claim if result is some(rumour) {
+    @heard.has(rumour)
+      and @telling(rumour).teller == @meeting.neighbour
+      and rumour.wording.count_of(subject) > 0
+  } else {
+    every told in @heard {
+      @telling(told).teller != @meeting.neighbour or told.wording.count_of(subject) == 0
+    }
   }
 
+  his = @heard.filter(told => @telling(told).teller == @meeting.neighbour)
+  closest = try his.reversed().max_by(told => told.wording.count_of(subject))
+  if closest.wording.count_of(subject) > 0 { closest } else { none }
+}
+
+fn Game.name_source(edit self, question: Wording) {
+  // If you name a subject, he only traces a rumour that has some of it in.
+  claim before Game.trace_back(_, rumour) {
+    named = intent.subject_of(question.gist())
+    named.is_empty() or rumour.wording.count_of(named) > 0
+  }
+
+  claim never uses Ledger.trail except [Game.trace_back]
+
+  subject = intent.subject_of(question.gist())
+  if not subject.is_empty() {
+    if @told_on(subject) is some(rumour) { return @trace_back(rumour) }
+    return @speak(if @warmth() is :wind { "No. Such. Thing." } else { "I told you no such thing." })
+  }
+
+  // "Who said my sister is missing?" names no subject, but still shows which rumour you mean.
+  hints = question.words.filter(word => not intent.is_asking_verb(word.spelling))
+  if (@told_about(hints) else @last_told()) is some(rumour) { return @trace_back(rumour) }
+  if @warmth() is :wind { return @speak("Told. Me. What?") }
+  @speak("If you mean what I've been saying, nobody told me. That's all my own.")
+}
+
+fn Game.trace_back(edit self, rumour: Memory) {
   // The first step is his telling you, and he only passes on what he was told.
   trail = @storm.ledger.trail(rumour.heard_in)
   if @warmth() is :wind {

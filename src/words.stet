@@ -3,7 +3,7 @@ import unicode
 import ./cast { Penguin }
 import ./lexicon { Entry, Kind, Mood, Pronoun }
 
-part names
+part names, subjects
 
 // Whether a noun is "somebody's sister", "the sea" or just "Anna".
 pub type Article = owned | the | bare

@@ -297,3 +297,9 @@ test "an everyday adverb is dropped, even before a verb" {
     expect forms("{adverb} {rest}") == forms(rest)
   }
 }
+
+test "a subject is found in another of its forms, and not in a word that's only like it" {
+  rumour = parse("Anna's moth is feeding and juggling with the babies, the jam and the ring")
+  expect rumour.count_of([each("anna", "moths", "fed", "feed", "juggled", "baby")]) == 1
+  expect rumour.count_of(["ann", "mother", "red", "james", "jug", "the"]) == 0
+}
