@@ -1,20 +1,5 @@
 # Notes
 
-## Open questions
-1. Asked who told him a rumour that he had straight from you and has since mended, he says "Those
-   were your very words. Weren't they?", and then you're shown what you really said. Is that joke
-   allowed by rule 8? He could instead admit that it has changed.
-2. A father who holds no rumour murmurs his own slip. Does that count as remembered, for rule 6? He
-   could instead refuse to drop his last rumour. No game has been found that gets there.
-3. Asked who told him about something that he never mentioned, as in `/who dog`, he traces his last
-   rumour. Should he say that he told you no such thing?
-4. Rule 7 rests on a guess where his name stands between commas and only a small word such as "a"
-   follows. "I'm not, Wick, a happy man" keeps a comma, and so loses its "not". The alternative is
-   to drop both commas always, which would run two clauses together.
-5. Is his guessing good enough? "I hope you die" is comfort. "Thanks, mate", "Where's Pell" after an
-   "Actually", and "Pell?!" are news. "I met" comes back as "metting", and "butterfly", or "Emily"
-   at the start of a line, is lost as an adverb. Doing better needs a much larger vocabulary.
-
 ## Rules that must always hold
 1. Every rumour traces back, through fathers who really stood side by side, to something that was
    really said.
@@ -24,7 +9,10 @@
 5. The wind leaves a penguin only the words he cares about most, and he mends the rest from his own
    memories, around those words.
 6. When the storm clears, each father murmurs one thing to his egg, and it's a thing he remembers.
-7. Calling a father by his name never changes what he makes of the rest of my line.
+   His own slip counts as one.
+7. Calling a father by his name never changes what he makes of the rest of my line. The limit is
+   his name between two commas, where he guesses whether it parts two clauses. "I'm not, Wick, a
+   happy man" keeps a comma, and so loses its "not".
 8. Whatever is quoted back as my words, or a father calls my words, is what I typed.
 9. Comfort with no "my" or "our" in it never starts a rumour.
 10. A line that he takes as an insult is never remembered as kindness, and never takes an earlier

@@ -31,6 +31,8 @@ tells it sooner to someone who has been kind.
 A father's own name only addresses him, so he takes the line as he would without it. Alone it counts
 as "Hello", and after a command as no words. You're still quoted as you typed it. Each of the other
 seven names means that father, however you type it, so "wick" and "quill" are always penguins.
+Where his name stands between two commas, he has to guess whether it parts two clauses. "I'm not,
+Wick, a happy man" keeps a comma, and so loses its "not".
 
 Comfort stays with the father you gave it to. It's passed on only when it names something after "my"
 or "our", as "I'm sorry, my dog died too" does. He can't tell a possession from an endearment, so
@@ -105,8 +107,9 @@ changing the game by a new function that isn't a method.
   or a rumour that he holds, or his own slip if he holds none. Who murmurs which is only tested.
 
 ## Where things are
-All in src/: `huddle` says who stands where, `words`, `names` and `lexicon` read a remark, `wind`
+All in src/: `huddle` says who stands where, `words`, its parts and `lexicon` read a remark, `wind`
 wears it down and `thaw` mends it. `mind`, `ledger` and `storm` carry the rumours about. `game` and
-its parts are the conversation, and `intent` guesses what you mean. The penguins are written in
-`cast`, `voices`, `pasts` and `worries`, which give away their secrets. The main claims are below
-the types `Ledger`, `Storm` and `Game` and on `Game.respond`, whose terms are in `promises`.
+its parts are the conversation, and `intent` and `cruelty` guess what you mean. The penguins are
+written in `cast`, `voices`, `pasts` and `worries`, which give away their secrets. The main claims
+are below the types `Ledger`, `Storm` and `Game` and on `Game.respond`, whose terms are in
+`promises`.

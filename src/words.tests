@@ -63,6 +63,7 @@ test to_wick {
   "I don't know, Wick, Wick, my dog died"  => "I don't know, my dog died"
   "No it's not, Wick, my sister is here"   => "No it's not, my sister is here"
   "I'm not, Wick, happy"                   => "I'm not happy"
+  "I'm not, Wick, a happy man"             => "I'm not, a happy man"
   "I miss my, Wick, kitchen"               => "I miss my kitchen"
   "wicked candle-wick wicks, Gatwick, Osk" => "wicked candle-wick wicks, Gatwick, Osk"
 }
