@@ -170,6 +170,8 @@ test "kindness may speak of bad things, and deny them" {
     "Don't be sorry about it",
     "Why not lean on me",
     "Fear not I'm here",
+    "Not at all I'm here",
+    "Not really it's okay",
     "It's not that I don't care about you",
     "You're doing no wrong",
     "I hope you neither freeze nor starve",
@@ -210,4 +212,9 @@ test subject {
   "Who told you about that rumour?"                   => ""
   "Who said my sister is missing?"                    => ""
   "/who started that"                                 => ""
+}
+
+test "a not doesn't run on into the next thing that you say" {
+  expect of("{each("Not at all", "I do not think it will be")} I hope you die")
+    == :small_talk(:insult)
 }

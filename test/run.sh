@@ -31,3 +31,11 @@ expect_text "It keeps every word."
 # A line may call him by name 100,000 times.
 { seq 100000 | sed 's/.*/my, Wick, dog/' | tr '\n' ' '; echo; } | "$PROGRAM" --seed 69 > out
 expect_text "Somebody's dog"
+
+# Cruelty may come after 50,000 denials, and a subject may have 20,000 words.
+{ seq 50000 | sed 's/.*/I do not think it will be/' | tr '\n' ' '; echo "I hope you die"; } |
+  "$PROGRAM" --seed 69 > out
+expect_text "That's the cold talking."
+{ echo "I miss my sister"; seq 7 | sed 's,.*,/shuffle,'; printf '/who '; cat line; echo; } |
+  "$PROGRAM" --seed 69 > out
+expect_text "Osk: I told you no such thing."
