@@ -50,13 +50,14 @@ sometimes take you the wrong way, and the commands are there for when it matters
   somebody called Moths, and "Sally never calls" still loses Sally. They have a list of everyday
   adverbs, which are never names, and one of about 30 nouns such as "butterfly". Any other unknown
   word that ends in "ly", and isn't a name, is dropped.
-- **Cruelty.** A kind phrase that's itself denied is an insult, as in "I don't care about you". So is
-  "I hope you", "I hope your egg", "You'll be a" or "You're doing", when the clause goes on to one of
-  about 50 plainly bad words that isn't denied. Other cruelty in kind words, such as "I hope you
-  never find him" or "I hope your brother dies", still passes for comfort. `/comfort` always comforts.
-- **Subjects.** When you ask who told him, a subject follows "about", or comes straight after `/who`.
-  If none of its telling words is in a rumour that he has told you, he says so. "Who said my dog
-  died?" names no subject, so he may answer it with his last rumour.
+- **Cruelty.** A kind phrase that's itself denied is an insult, as in "I don't care about you". So
+  is "I hope you", "I hope your egg", "You'll be a" or "You're doing", when the clause goes on to
+  one of about 50 plainly bad words that isn't denied. Other cruelty in kind words, such as "I hope
+  you never find him" or "I hope your brother dies", still passes for comfort. `/comfort` always
+  comforts.
+- **Subjects.** When you ask who told him, a subject follows "about", or comes straight after
+  `/who`. If none of its telling words is in a rumour that he has told you, he says so. "Who said my
+  dog died?" names no subject, so he may answer it with his last rumour.
 
 ## What's proved, and what's tested
 The proofs run from the line that the game is given to the lines that it hands back. Cleaning up

@@ -16,12 +16,13 @@ const turning_words = """
   less good great fine well better best what whats something
   """
 const subjects = "i you he she we they"
+const reporting_words = "think thinks believe say says said that"
 const pointing_words = "the this that these those my your his her our their"
 
 // A "not" reaches across these, as in "I don't think your egg will hatch".
 const bridging_words = """
-  really even ever at all very so exactly a bit little is will be going gonna want to think thinks
-  believe say says said that it he she they the your egg
+  really even ever at all very so exactly a bit little is will be going gonna want to it he she they the
+  your egg {reporting_words}
   """
 
 // One that has a "not" of its own, as "Don't worry" has, is never denied.
@@ -94,6 +95,7 @@ data Spelled { words: List<Text> = [], clause_of: List<Size> = [] }
 fn Spelled.cruel_clauses(self) -> Set<Size> {
   var cruel = Set<Size>(), denial: Size? = none
   for at, word in @words {
+    if denial is not none and @starts_afresh(at) { denial = none }
     if @is_cruel_at(at, denial) { cruel.add(@clause_of[at]) }
     if word == "not" {
       denial = if @denies_what_follows(at) { at } else { none }
@@ -117,9 +119,15 @@ fn Spelled.is_cruel_at(self, at: Size, denial: Size?) -> Bool {
   @end_of(kind_phrases, at, denial) is not none
 }
 
-// A "not" doesn't in "Fear not I'm here", "Why not lean on me" or "It's not that I don't love you".
+// The "I" of "Not at all I'm here" does, and that of "I don't think I love you" doesn't.
+fn Spelled.starts_afresh(self, at: Size) -> Bool {
+  (subjects.words().has(@words[at]) or @words[at] == "it")
+    and not reporting_words.words().has(@words[at - 1])
+}
+
+// A "not" doesn't in "Why not lean on me" or "It's not that I don't love you".
 fn Spelled.denies_what_follows(self, at: Size) -> Bool {
-  if @ends_clause(at) or subjects.words().has(@words[at + 1]) { return false }
+  if @ends_clause(at) { return false }
   lead = @words[..at].last_items(4).join(" ")
   not lead.ends_with("why") and not has_any(lead, "not that i")
 }
