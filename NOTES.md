@@ -1,5 +1,10 @@
 # Notes
 
+## Open questions
+- Should "Tell Wick Pell is sad", said to Wick, be a message? The ticket says that a line that names
+  none of the other seven after "Tell" isn't one, but rule 7 has him take it as "Tell Pell is sad".
+  Rule 7 is kept, so Pell is sent "is sad". `/tell Wick Pell is sad` does the same.
+
 ## Rules that must always hold
 1. Every rumour traces back, through fathers who really stood side by side, to something that was
    really said.
@@ -7,7 +12,8 @@
 3. A penguin I have comforted remembers it when we meet again, whatever the wind has done to him.
 4. A penguin in the wind never says more than three words at a time.
 5. The wind leaves a penguin only the words he cares about most, and he mends the rest from his own
-   memories, around those words.
+   memories, around those words. The exception is a message that has reached the father it's for,
+   which is safe from later winds.
 6. When the storm clears, each father murmurs one thing to his egg, and it's a thing he remembers.
    His own slip counts as one.
 7. Calling a father by his name never changes what he makes of the rest of my line. The limit is
@@ -17,8 +23,13 @@
 9. Comfort with no "my" or "our" in it never starts a rumour.
 10. A line that he takes as an insult is never remembered as kindness, and never takes an earlier
     kindness away.
-11. When I ask who told him about something, any trail that he gives is of a rumour with that thing
-    in it.
+11. When I ask who told him about something, any trail that he gives is of a rumour or a message
+    with that thing in it.
+12. A message is with one father at a time, passes only between fathers standing side by side, and
+    is delivered once at most, to the father I named.
+13. A message comforts nobody but the father it's for, and only if it reached him just as I typed
+    it.
+14. A message never becomes a rumour.
 
 ## Other rules
 - The storm lasts two laps of the huddle, so that you meet every father twice.
@@ -51,12 +62,32 @@
 - A correction is a new thing said, so its trail begins with you. It replaces the old version in
   each penguin that it reaches, and is worn by the wind like anything else.
 - A bare "no" makes him ask for your version, and doesn't count towards the shuffle. If you have
-  none, or only exclaim, he stops telling that version. Comfort, other small talk or a line that
-  opens as a question changes the subject, and he keeps the rumour.
-- A comforted penguin quotes the first kind thing you said. In the wind he shelters you instead.
+  none, or only exclaim, he stops telling that version. Comfort, a message, other small talk or a
+  line that opens as a question changes the subject, and he keeps the rumour.
+- A comforted penguin quotes the first kind thing that he had from you, to his face or by message.
+  In the wind he shelters you instead.
 - At most three fathers murmur your kindness to their eggs, and the rest murmur rumours. No two
   murmur the same kindness, even with other capitals or punctuation, or each one's name in it.
 - A father who holds no rumour, and isn't one of those three, murmurs the thing that he let slip.
-- If you leave early, the remaining turns and their gossip still happen, and you see the ending.
+- A message is the rest of the line, less the punctuation after the name and, without `/tell`, an
+  opening "that". A quotation mark, bracket or asterisk that opens the message is kept. "Tell Osk's
+  brother" names nobody, and an emoji or the carrier's name alone is no words.
+- The carrier's name inside a message is quoted with it, but isn't one of its telling words.
+- A message, or an insult that he refuses to carry, counts as a remark and changes the subject. A
+  `/tell` that only gets a hint does neither. Once the storm has cleared, `/tell` only gets a hint.
+- After each shuffle a message is worn or mended, and then moves once at most. A father who won't
+  stand beside the one it's for again hands it to any neighbour who will, other than you.
+- A message given in the wind is worn at once, and lost at once if it has no telling words.
+- A kind message that the wind has touched comforts nobody, even if it still reads the same.
+- A message only brings relief if he had confessed by the time that it arrived. He speaks his relief
+  straight after he brings that message up.
+- He brings up each message once, when you're next beside him out of the wind, in the order that
+  they arrived and then the order sent. That replaces his opening rumour or question.
+- Correcting a message only sets him right. It gives no kindness, takes none away, and isn't shown
+  in the ending. Denying a word of any message that he has just brought up corrects it.
+- The words that you find when you're alone at the front don't come from your messages.
+- The ending lists your messages last, in the order sent, with each telling up to the delivery.
+- If you leave early, the remaining turns, their gossip and their messages still happen, and you see
+  the ending.
 - Lines are wrapped only in a terminal. Elsewhere what you typed is printed too, after "> ".
 - Nothing is saved between storms.
