@@ -59,6 +59,15 @@ pub fn neighbour(father: Father, turn: Turn) -> Father? {
   if spot == 0 { none } else { father_at(size - spot, turn) }
 }
 
+// Returns the first turn after this one in which they stand side by side, if the storm has one.
+pub fn next_meeting(one: Father, other: Father, turn: Turn) -> Turn? {
+  for later in turn + 1..turns {
+    if neighbour(one, later) == other { return later }
+  }
+
+  none
+}
+
 pub spec fn are_side_by_side(one: Father, other: Father, turn: Turn) -> Bool {
   place(one, turn) + place(other, turn) == size
 }

@@ -99,7 +99,7 @@ pub spec fn Mind.has_weathered(self, had: [Memory], warmth: Warmth) -> Bool {
 }
 
 // One spell in the wind wears a memory once, however many turns it lasts.
-fn wear_down(penguin: Penguin, edit memory: Memory) {
+pub fn wear_down(penguin: Penguin, edit memory: Memory) {
   claim is_weathered(penguin, :wind, old memory, memory)
 
   if memory.is_worn { return }
@@ -107,7 +107,7 @@ fn wear_down(penguin: Penguin, edit memory: Memory) {
   memory.is_worn = true
 }
 
-fn mend(penguin: Penguin, edit memory: Memory, edit rng: Rng) {
+pub fn mend(penguin: Penguin, edit memory: Memory, edit rng: Rng) {
   claim is_weathered(penguin, :middle, old memory, memory)
 
   if not memory.is_worn { return }

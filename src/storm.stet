@@ -3,15 +3,20 @@ import random { Rng }
 import ./cast { Penguin }
 import ./huddle { Father, Turn, Warmth, you }
 import ./ledger { Ledger, Telling }
+import ./message { Message }
 import ./mind { Memory, Mind }
 import ./wind
 import ./words { Wording }
+
+part carrying
 
 pub type Storm {
   pub readonly turn: Turn = 0,
   pub readonly ledger: Ledger = Ledger(),
   minds: List<Mind>,
   rng: Rng,
+  pub readonly messages: List<Message> = [],  // in the order sent
+  message_rng: Rng,  // Mending a message mustn't change how the gossip goes.
   pub readonly has_cleared: ProofOnly<Bool> = proof_only(false),
 }
   claim @minds.size == penguins.size
@@ -81,7 +86,7 @@ pub fn Storm.new(seed: Int) -> Storm {
   rng.shuffle(edit order)
   var minds = order.map(penguin => Mind(penguin))
   weather(edit minds, 0, edit rng)
-  var storm = Storm { minds, rng }
+  var storm = Storm { minds, rng, message_rng: random.stream(seed, 2) }
   storm.gossip()
   storm
 }
@@ -112,6 +117,7 @@ pub fn Storm.shuffle(edit self) {
 
   @turn += 1
   weather(edit @minds, @turn, edit @rng)
+  carry(edit @messages, edit @ledger, @minds, @turn, edit @message_rng)
   @gossip()
 }
 
