@@ -3,7 +3,7 @@ import ./cast { Penguin }
 import ./lexicon
 import ./words { Wording }
 
-part cruelty
+part cruelty, errands
 
 // A doubt is a line such as "No, she's fine", which only corrects him if he has just told a rumour.
 pub type Intent =
@@ -152,6 +152,10 @@ fn heard_as(text: Str, unaddressed: Str) -> Wording {
 pub fn of(typed: Str) -> Intent {
   if typed.is_empty() { return :silence }
   if typed.strip_prefix("/") is some(command) { return of_command(command.cut(' ').0) }
+  of_speech(typed)
+}
+
+fn of_speech(typed: Str) -> Intent {
   if is_cruel(typed) { return :small_talk(:insult) }
 
   if request_in(typed) is some(request) {

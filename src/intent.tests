@@ -218,3 +218,100 @@ test "a not doesn't run on into the next thing that you say" {
   expect of("{each("Not at all", "I do not think it will be")} I hope you die")
     == :small_talk(:insult)
 }
+
+fn sent_by_wick(typed: Str) -> Text {
+  if message_in(:wick, typed) is some((recipient, text)) {
+    "{recipient.title} <{text}>"
+  } else {
+    ""
+  }
+}
+
+test sent_by_wick {
+  "Tell Pell it wasn't his fault"        => "Pell <it wasn't his fault>"
+  "please TELL osk That he’s brave!"     => "Osk <he’s brave!>"
+  "Please, tell Osk: that, yes, I know"  => "Osk <yes, I know>"
+  "Tell Osk--that--it's fine"            => "Osk <it's fine>"
+  "Tell Osk ... that's fine"             => "Osk <that's fine>"
+  "Tell Osk, \"that hurts\""             => "Osk <\"that hurts\">"
+  "/TELL Osk, that was brave"            => "Osk <that was brave>"
+  "/tell Osk *hugs*"                     => "Osk <*hugs*>"
+  "/tell Osk Osk"                        => "Osk <Osk>"
+  "Wick, tell Pell it wasn't his fault"  => "Pell <it wasn't his fault>"
+  "Wick, /tell Pell hello"               => "Pell <hello>"
+  "Please, Wick, tell Pell hello, Wick!" => "Pell <hello, Wick!>"
+  "Tell Pell, Wick, that I'm here"       => "Pell <I'm here>"
+  "Tell Pell Wick is sorry"              => "Pell <Wick is sorry>"
+  "Tell Wick Pell is sad"                => "Pell <is sad>"
+}
+
+test "there's no message without one of the other seven names, or without words" {
+  lines = [
+    "/tell",
+    "/tell Osk",
+    "/tell Osk ... ♥",
+    "/tell Osk, Wick!",
+    "/tell Bob hello",
+    "/tell Wick hello",
+    "/Wick tell Osk hello",
+    "/comfort Tell Osk hello",
+    "Tell me a story",
+    "Tell Osk that.",
+    "Tell Osk's brother hello",
+    "Tell Osk’s brother hello",
+    "Tell pell-mell hello",
+    "Tell Wick, Pell is sad",
+    "Please tell. Osk is waiting",
+    "I tell Osk everything",
+  ]
+
+  expect lines.filter(line => message_in(:wick, line) is not none) == []
+}
+
+test "whatever follows the name is sent just as it was typed" (rest: Text) {
+  expect sent_by_wick("/tell Osk so {rest}") == "Osk <so {rest}>"
+}
+
+test "a message is kind, plain or an insult" {
+  kind = each("it wasn't his fault", "He’s a good father", "There, there", "don't, Osk, worry")
+  expect tone_of(:osk, kind) == :kind
+  expect tone_of(:osk, "Osk /comfort I hope he dies") == :insulting
+  expect tone_of(:osk, each("I hate him", "it was HIS fault", "I hope he, Osk, dies")) == :insulting
+  expect tone_of(:osk, each("I miss my sister", "the hero is here")) == :plain
+}
+
+const ways_to_speak_of_him = [
+  ("you are", "he is"),
+  ("you aren't", "he isn't"),
+  ("you belong", "he belongs"),
+  ("you matter", "he matters"),
+  ("you don't", "he doesn't"),
+  ("you're", "he's"),
+  ("youre", "he’s"),
+  ("you'll", "he'll"),
+  ("youll", "he'll"),
+  ("yourself", "himself"),
+  ("your", "his"),
+  ("about you", "about him"),
+  ("of you", "of him"),
+  ("you", "he"),
+]
+
+test "every kind phrase and every cruelty has the same tone when it's said of him" {
+  for line in phrases_in("{comforting}, {blaming}, {phrases_for(:insult)}") + cruelties() {
+    var of_him = " {line.lower_ascii()} "
+    for (said, reported) in ways_to_speak_of_him {
+      of_him = of_him.replace(" {said} ", " {reported} ")
+    }
+
+    // A "he" that the phrase already had is read as "you" too.
+    tone: Tone = match of(line.replace("sure hes", "sure youre")) {
+      :comfort => :kind
+      :small_talk(:insult) => :insulting
+      else => :plain
+    }
+
+    typings = [copy of_him, of_him.upper_ascii()]
+    expect typings.filter(message => tone_of(:osk, message.trim()) != tone) == []
+  }
+}

@@ -107,6 +107,43 @@ pub fn split(text: Str) -> List<Text> {
   found
 }
 
+// Returns what comes before the first word, that word as it was typed, and what comes after it.
+pub fn cut_word(text: Str) -> (Str, Str, Str) {
+  (gap, rest) =
+    unicode.split_prefix_where(text, c => not is_in_word(c) or only_joins(c) or is_mark(c))
+  var end = 0
+  for c in rest.chars {
+    if not (is_in_word(c) or c == '’') or rest[end..].starts_with("--") { break }
+    end += c.utf8_size()
+  }
+
+  word = unicode.split_suffix_where(rest[..end], c => only_joins(c) or c == '’').0
+  (gap, word, rest[word.size..])
+}
+
+// Returns what follows the first use of a word, less the punctuation after it. A mark that opens
+// what follows, as a quotation mark does, belongs to that.
+pub fn after(text: Str, word: Str) -> Str? {
+  from text
+
+  var rest = text
+  while not rest.is_empty() {
+    (_, next, later) = cut_word(rest)
+    if next == word {
+      gap = unicode.split_prefix_where(later, c => is_gap(c)).0
+      return later[unicode.split_suffix_where(gap, c => is_opening(c)).0.size..]
+    }
+
+    rest = later
+  }
+
+  none
+}
+
+fn is_opening(c: Char) -> Bool {
+  c is '"' | '\'' | '*' or unicode.category(c).label is "Ps" | "Pi"
+}
+
 // Just the words of a text, in lower case and without apostrophes.
 pub fn plain(text: Str) -> Text { split(unicode.lower(text)).join(" ").replace("'", "") }
 
