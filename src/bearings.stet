@@ -25,8 +25,8 @@ fn Game.known_as(self, father: Father) -> Text {
 // The wind takes its turn with you too. It leaves the words that you've said most often.
 fn Game.stand_alone(edit self) {
   var times_said = Map<Text, Int>(), said = List<Word>()
-  for telling in @storm.ledger.tellings {
-    if telling.teller != you { continue }
+  for entry, telling in @storm.ledger.tellings {
+    if telling.teller != you or @storm.is_message(entry) { continue }
     for word in telling.wording.words {
       if not times_said.has(word.meaning.form) { said.push(word) }
       times_said.increment(word.meaning.form)

@@ -11,6 +11,11 @@ pub fn Storm.send(edit self, recipient: Father, wording: Wording) {
   @messages.push(sent)
 }
 
+// Whether an entry in the ledger is your sending a message.
+pub fn Storm.is_message(self, entry: Size) -> Bool {
+  @messages.any(message => message.memory.origin == entry)
+}
+
 // Each message has its turn in the weather, and then moves once at most.
 fn carry(edit messages: [Message], edit ledger: Ledger, minds: [Mind], turn: Turn, edit rng: Rng) {
   for edit message in messages {

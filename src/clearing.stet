@@ -108,23 +108,33 @@ fn Game.close(edit self, last_words: Str) {
     @narrate("It's warm in there, and there is no wind. It keeps every word.")
   }
 
+  @show_journeys()
+  @show_messages()
+}
+
+fn Game.show_journeys(edit self) {
+  claim is_silent(old self, self) and identical(@storm, old @storm)
+
   yours = @murmured.filter(memory => memory.author == you and memory.mends > 0)
   if yours.is_empty() { return }
   @lines.push(:heading("How your words got there"))
   for at, memory in yours.sorted_by(each => -each.mends).first_items(most_journeys) {
     if at > 0 { @lines.push(:pause) }
-    @show_journey(memory)
+    to_egg = ("{@name(@telling(memory).hearer)} told his egg", copy memory.wording.text)
+    @show_steps(@steps_to(memory) + [to_egg])
   }
 }
 
-fn Game.show_journey(edit self, memory: Memory) {
-  claim is_silent(old self, self)
-
-  var steps = @storm.ledger.trail(memory.heard_in).reversed().map(step => {
+// Who told whom, and in what words, from the beginning until it came to its holder.
+fn Game.steps_to(self, memory: Memory) -> List<(Text, Text)> {
+  @storm.ledger.trail(memory.heard_in).reversed().map(step => {
     ("{words.capitalised(@name(step.teller))} told {@name(step.hearer)}", step.wording.text)
   })
+}
 
-  steps.push(("{@name(@telling(memory).hearer)} told his egg", memory.wording.text))
+fn Game.show_steps(edit self, steps: [(Text, Text)]) {
+  claim is_silent(old self, self)
+
   for at, (who_told, text) in steps {
     invariant is_silent(old self, self)
 

@@ -28,7 +28,7 @@ fn Game.hear_correction(edit self, said: Wording) {
 // though it gives him none.
 fn changes_subject(meant: Intent, said: Wording) -> Bool {
   match meant {
-    :ask_news | :ask_source | :ask_trouble | :comfort => true
+    :ask_news | :ask_source | :ask_trouble | :comfort | :message(_, _) => true
     :small_talk(topic) => topic is not :wonder
     :question => intent.opens_as_question(said.gist())
     else => false

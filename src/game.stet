@@ -2,7 +2,7 @@
 import random { Rng }
 import ./cast { Penguin }
 import ./huddle { Father, Turn, Warmth, you }
-import ./intent { Intent, SmallTalk }
+import ./intent { Intent, SmallTalk, Tone }
 import ./ledger { Ledger, Telling }
 import ./mind { Memory, Mind }
 import ./phrase
@@ -13,7 +13,7 @@ import ./wind
 import ./words { Word, Wording }
 import ./worries { Worry }
 
-part bearings, chat, clearing, comfort, corrections, promises, rumours, small_talk
+part bearings, chat, clearing, comfort, corrections, promises, rumours, sending, small_talk
 
 pub const remarks_per_turn = 3
 
@@ -68,6 +68,7 @@ pub type Game {
 const help = [
   "Type anything to say it to the father beside you. An empty line keeps you quiet.",
   "You can ask him what he's heard, what's wrong, or who told him. You can correct him, or comfort him. If he doesn't follow, begin the line with /who, /correct or /comfort.",
+  "He'll carry a message to another father. Say \"Tell Pell it wasn't his fault\", or type /tell NAME WORDS. The wind may get at it on the way.",
   "/look shows who is where, /shuffle moves on, /quit sleeps out the storm, and /help says this again.",
 ]
 
@@ -154,7 +155,7 @@ pub fn Game.respond(edit self, typed: Str) {
     match meant {
       :quit => @is_over()
       :shuffle => moves_on(old self, self)
-      :help | :look | :unknown_command => stays(old self, self, remarks: 0)
+      :help | :look | :unknown_command | :incomplete_message => stays(old self, self, remarks: 0)
       _ if old @meeting.remarks < 2 and @meeting.disputed is none =>
         stays(old self, self, remarks: 1)
       _ => (old @meeting.remarks == 2 and moves_on(old self, self))
@@ -166,7 +167,8 @@ pub fn Game.respond(edit self, typed: Str) {
   claim if old @stage is :storm
       and old @meeting.disputed is not none
       and intent.said_to((old self).penguin(), typed) returns (meant, _) {
-    meant is :help | :look | :unknown_command | :quit | :shuffle or @meeting.disputed is none
+    meant is :help | :look | :unknown_command | :incomplete_message | :quit | :shuffle
+      or @meeting.disputed is none
   }
 
   // However the storm ends, each father murmurs one thing, and after that nobody speaks.
@@ -189,6 +191,7 @@ pub fn Game.respond(edit self, typed: Str) {
     :help => return @show_help()
     :look => return @look_round()
     :unknown_command => return @lines.push(:aside("That isn't a command. /help lists them."))
+    :incomplete_message => return @hint_at_telling()
     :quit => return @finish()
     _ if @stage is :last_words => return @close(said.text)
     :shuffle => return @shuffle()
@@ -202,6 +205,7 @@ pub fn Game.respond(edit self, typed: Str) {
       @hear_comfort(said)
       @answer_as_well(said)
     }
+    :message(recipient, tone) => @send_word(recipient, tone, said)
     :correction => @hear_correction(said)
     :doubt => @hear_doubt(said)
     :small_talk(topic) => @make_small_talk(topic)

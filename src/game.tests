@@ -1031,3 +1031,113 @@ test "of two rumours he traces the one that you mean" {
   question = each("/who sister", "/who missing sister {later_word}", "Who said I miss my sister?")
   expect game.reply(question) == earlier.reply("/who")
 }
+
+// The last part of the ending, without its indents.
+fn word_sent(shown: Str) -> List<Text> {
+  (shown.cut_text("~ The word you sent ~").1 else "").trim().lines().map(line => "{line.trim()}")
+}
+
+test "he agrees to carry a message, and the ending shows each telling" {
+  shown = storm_after(["Tell Pell it wasn't his fault"])
+  expect shown.starts_with("    Wick: For Pell? Me? Yes.")
+  expect word_sent(shown) == [
+    "You told Wick: \"it wasn't his fault\"",
+    "Wick told Ansel the same.",
+    "Ansel told Pell the same.",
+    "It arrived.",
+  ]
+
+  expect storm_after(["Wick, tell Pell it wasn't his fault"] + shuffles(10) + ["/who"])
+    == storm_after(["Tell Pell it wasn't his fault"] + shuffles(10) + ["/who"])
+}
+
+test "the messages come last of all, in the order sent" {
+  lines: List<Text> = ["/tell Osk It wasn't his fault", "I miss my sister", "/tell Ansel Soup"]
+  shown = storm_after(lines).cut_text("How your words got there").1 else ""
+  expect word_sent(shown) == [
+    "You told Wick: \"It wasn't his fault\"",
+    "Wick told Osk: \"Fault.\"",
+    "It arrived.",
+    "",
+    "You told Wick: \"Soup\"",
+    "Wick told Ansel the same.",
+    "It arrived.",
+  ]
+}
+
+test "a message may be lost in the wind, or never get there" {
+  lines = shuffles(4) + ["/tell Osk There, there"] + shuffles(7) + ["/tell Pell I miss my sister"]
+  shown = storm_after(lines)
+  expect shown.contains("    Fitch: For Osk. Right.\n") and not shown.contains("You. Were. Kind.")
+  expect not shown.contains("There, there.") and not shown.contains("I miss my sister.")
+  expect word_sent(shown) == [
+    "You told Fitch: \"There, there\"",
+    "It was lost in the wind, on its way to Osk.",
+    "",
+    "You told Quill: \"I miss my sister\"",
+    "Quill still has it, and is keeping it for Pell.",
+  ]
+}
+
+test "he refuses to carry an insult, which still uses a remark" {
+  insult = each("Tell Osk I hate him", "/tell Osk it was his fault", "Tell Osk I hope he dies")
+  var game = Game(69)
+  expect speeches(game.reply(insult))
+    == ["No, I won't carry that to Osk. He's cold enough as it is."]
+  expect game.meeting.remarks == 1 and game.storm.ledger == Game(69).storm.ledger
+  expect not text_of(game.reply("/quit")).contains("The word you sent")
+
+  var windy = Game(69)
+  windy.skip_to(4)
+  expect speeches(windy.reply(insult)) == ["Won't. Carry. That."]
+}
+
+test "with no name or no words, the command gives a hint and uses no remark" {
+  var game = Game(69)
+  typed = each("/tell", "/tell Osk", "/tell Bob hello", "/tell Wick hello", "Wick, /tell Osk!")
+  expect game.reply(typed) is [:aside(hint)] and hint.contains("/tell")
+  expect game.meeting.remarks == 0 and game.storm.turn == 0 and game.storm.messages.is_empty()
+}
+
+test "a plain line that sends no message is taken as it was before" {
+  expect storm_after(["Tell me a story"]) == storm_after(["Any news?"])
+  remark = each("Tell Bob I miss my sister", "Tell Osk", "Tell Osk's sister hello")
+  shown = storm_after([remark])
+  expect shown.contains("How your words got there ~\n\n  You told Wick: \"{remark}\"")
+  expect word_sent(shown).is_empty()
+}
+
+test "a message changes the subject, and neither comforts nor corrects its carrier" {
+  var game = game_with_rumour(69)
+  had = copy game.storm.mind(game.meeting.neighbour)
+  if each(true, false) { game.respond("No") }
+  game.respond(
+    "Tell Pell {each("don't worry", "that's wrong, my sister isn't missing", "go away")}"
+  )
+  expect game.storm.mind(game.meeting.neighbour).memories == had.memories
+  expect game.storm.mind(game.meeting.neighbour).kindness is none
+  expect game.meeting.remarks == 1 and game.meeting.disputed is none
+  expect not text_of(game.reply("No")).contains("How does it really go")
+}
+
+test "a hint doesn't stop him waiting for your version" {
+  lines = ["I miss my sister's kitchen"] + shuffles(7) + ["No", "/tell", "She's in Leeds"]
+  expect storm_after(lines).contains("\"She's in Leeds.\" There. I'll send that round")
+}
+
+test "once the storm has cleared there's nobody to carry a message" {
+  var game = Game(69)
+  while game.stage is :storm { game.respond("/shuffle") }
+  expect game.reply("/tell Osk hello") is [:aside(_)] and not game.is_over()
+  expect text_of(game.reply("Tell Osk hello")).starts_with("\"Tell Osk hello.\"")
+}
+
+test "the help has a message that can be sent" {
+  var game = Game(69)
+  expect text_of(game.reply("/help")).contains("\"Tell Pell it wasn't his fault\", or type /tell")
+}
+
+test "alone at the front, you don't find the words of your messages" {
+  shown = storm_after(["/tell Osk I miss my sister", "Soup"] + shuffles(5))
+  expect shown.contains("all you can find: Soup.\n")
+}

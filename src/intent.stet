@@ -12,6 +12,8 @@ pub type Intent =
   | quit
   | shuffle
   | unknown_command
+  | incomplete_message
+  | message(recipient: Penguin, tone: Tone)
   | silence
   | ask_news
   | ask_source
@@ -114,10 +116,11 @@ table phrases_for(topic: SmallTalk) -> Str {
 // addresses him, so it's in the wording's text, which gets quoted, and nowhere else.
 pub fn said_to(father: Penguin, typed: Str) -> (Intent, Wording) {
   claim typed.ends_with(result.1.text)
-  claim typed.has('/') or result.1.text == typed
+  claim typed.has('/') or result.0 is :message(_, _) or result.1.text == typed
 
-  // Nothing is cut off unless it's a command, with or without his name before it.
+  // Nothing is cut off unless it's a message, or a command with or without his name before it.
   claim result.1.text == typed
+    or result.0 is :message(_, _)
     or typed.starts_with("/")
     or words.without_name(typed, father).starts_with("/")
 
@@ -125,6 +128,11 @@ pub fn said_to(father: Penguin, typed: Str) -> (Intent, Wording) {
   claim result.1.gist() == result.1.text
     or result.1.gist() == words.without_name(result.1.text, father)
   claim result.1.words == words.parse(result.1.gist()).words
+
+  if message_in(father, typed) is some((recipient, text)) {
+    gist = words.without_name(text, father)
+    return (:message(recipient, tone_of(recipient, gist)), heard_as(text, gist))
+  }
 
   line = words.without_name(typed, father)
   if line == typed { return (of(typed), words.parse(spoken(typed))) }
@@ -254,6 +262,7 @@ fn of_command(name: Str) -> Intent {
     "comfort" => :comfort
     "correct" => :correction
     "who" => :ask_source
+    "tell" => :incomplete_message  // `said_to` finds those that are complete.
     else => :unknown_command
   }
 }

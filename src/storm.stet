@@ -101,6 +101,13 @@ fn index_of(father: Father) -> Size {
 // Only the storm changes a mind, so that its claims cover all that can happen to one.
 pub fn Storm.mind(self, father: Father) -> read Mind { @minds[index_of(father)] }
 
+pub fn Storm.father_of(self, penguin: Penguin) -> Father {
+  claim result != you and @mind(result).penguin == penguin
+
+  at = @minds.find_where(each => each.penguin == penguin) else panic("every penguin has a place")
+  penguins[at]
+}
+
 pub fn Storm.warmth(self, father: Father) -> Warmth { huddle.warmth(father, @turn) }
 
 // Once the wind has stopped, those who were in it have nothing more to pass on.

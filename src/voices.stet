@@ -1,5 +1,7 @@
-// How each penguin talks. <it> is a noun from your remark, such as "your sister".
+// How each penguin talks. <it> is a noun from your remark, such as "your sister", and <who> is a
+// father's name.
 import ./cast { Penguin }
+import ./phrase
 
 pub data Voice {
   look: Text,  // what you see when you first meet him
@@ -18,6 +20,7 @@ pub data Voice {
   drowsy: List<Text>,    // how he runs on in the middle
   confides: List<Text>,  // how he leads up to a rumour
   corrected: Text,
+  agrees: Text,       // to carry a message
   gasps: List<Text>,  // all that he can manage in the wind
   bends: Text,        // how he turns to his egg when the storm clears
 }
@@ -78,6 +81,7 @@ const osk = Voice {
     "You'd better hear this from somebody who'll say it gently.",
   ],
   corrected: "Is that how it is? Then I'm glad to be wrong. I'd like to be wrong about more things.",
+  agrees: "For <who>. I'll see that he gets it. Nobody should be left waiting for word.",
   gasps: ["Stay. Close. Here.", "Anyone... out there?", "Still. With you."],
   bends: "Osk looks once towards the sea, and then down.",
 }
@@ -128,6 +132,7 @@ const barnaby = Voice {
     "I've been saving this one, it's the nearest thing I have to a snack.",
   ],
   corrected: "Oh. So there was no fish in it at all? I may have put the fish in myself.",
+  agrees: "For <who>? I'll carry it very carefully, and I shan't even nibble.",
   gasps: ["So. Very. Hungry.", "Think of squid.", "Wind. Tastes. Bad."],
   bends: "Barnaby lifts what is left of his stomach out of the way.",
 }
@@ -178,6 +183,7 @@ const pell = Voice {
     "Here is an item I can't get to add up.",
   ],
   corrected: "An error! In my figures! Thank you. I feel quite ill. Thank you.",
+  agrees: "One message, for <who>. I have entered it under outgoings.",
   gasps: ["Minus. Fifty. One.", "Lost. Count. Again.", "Ninety more breaths."],
   bends: "Pell counts everyone, gets nine, and bends.",
 }
@@ -225,6 +231,7 @@ const fitch = Voice {
   ],
   confides: ["This is for senior ranks only, you understand.", "Intelligence from the front."],
   corrected: "Just as I suspected. I was repeating the false version to see who'd crack.",
+  agrees: "A dispatch for <who>! Leave it with me. It isn't dangerous, is it?",
   gasps: ["Call. This. Wind?", "Not. Remotely. Frightened.", "You go first."],
   bends: "Fitch makes sure that nobody is watching, and uses quite a small voice.",
 }
@@ -275,6 +282,7 @@ const wick = Voice {
     "Did you know about this? Does everyone know but me?",
   ],
   corrected: "Oh no. Oh, I've told people. I'm so sorry. It's such a relief to be told off, though.",
+  agrees: "For <who>? Me? Yes. All right. I won't drop it.",
   gasps: ["Is. This. Normal?", "Don't drop. Don't.", "Feet. Can't feel."],
   bends: "Wick checks his egg, and finds that it is still there.",
 }
@@ -322,6 +330,7 @@ const mungo = Voice {
   ],
   confides: ["I don't hold with gossip. Listen.", "You didn't get this from me."],
   corrected: "Hm. Mine was better. But have it your way.",
+  agrees: "So I'm the post now. For <who>. Yes, yes, I'll take it.",
   gasps: ["Had. Worse.", "Stop. Fidgeting. Boy.", "Mild, for June."],
   bends: "Mungo creaks down to the grey thing on his feet.",
 }
@@ -369,6 +378,7 @@ const ansel = Voice {
     "Come closer, this wants to be done softly.",
   ],
   corrected: "Oh, but that doesn't scan at all! Very well. The truth so seldom does.",
+  agrees: "For <who>! I shall deliver it with feeling.",
   gasps: ["La. La. Ow.", "Voice. Going. Tragic.", "Wind's. Off key."],
   bends: "Ansel, for once, doesn't sing it.",
 }
@@ -416,10 +426,15 @@ const quill = Voice {
   ],
   confides: ["Keep looking ahead, and don't react.", "I have been piecing something together."],
   corrected: "A primary source! Then the whole theory collapses. How exciting.",
+  agrees: "A signal, for <who>. I have always wanted to be a relay.",
   gasps: ["Wind. Means. Something.", "They. Are. Watching.", "Nearly. Flew. Then."],
   bends: "Quill takes his eyes off the stars.",
 }
 
 test "a gasp is three words at most" {
   for gasp in of(each(Penguin.all)).gasps { expect gasp.words().count() <= 3 }
+}
+
+test "he agrees to carry a message by naming who it's for" {
+  expect phrase.fill(of(each(Penguin.all)).agrees, [("who", "Zed")]).contains("Zed")
 }
