@@ -11,6 +11,12 @@ pub fn Storm.send(edit self, recipient: Father, wording: Wording) {
   @messages.push(sent)
 }
 
+// The father that a message has reached tells it to you. Returns the new entry in the ledger.
+pub fn Storm.read_back(edit self, at: Size) -> Size {
+  message = @messages[at]
+  @ledger.pass_on(message.holder, message.memory.heard_in, @turn, message.memory.wording)
+}
+
 // Whether an entry in the ledger is your sending a message.
 pub fn Storm.is_message(self, entry: Size) -> Bool {
   @messages.any(message => message.memory.origin == entry)

@@ -16,7 +16,10 @@ fn Game.greet(edit self) {
   }
 
   if @warmth() is :wind { return }
-  if @best_rumour([]) is some(memory) and memory.mends > 0 {
+  untold = @untold_messages()
+  if not untold.is_empty() {
+    for at in untold { @bring_up(at) }
+  } else if @best_rumour([]) is some(memory) and memory.mends > 0 {
     @confide(memory)
   } else {
     @speak(@pick(voice.questions))

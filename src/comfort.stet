@@ -44,7 +44,7 @@ fn Game.hear_comfort(edit self, said: Wording) {
   } else if @has_confessed() and not @relieved.has(@meeting.neighbour) {
     @relieved.add(@meeting.neighbour)
     @speak(worry.relief)
-  } else if @meeting.is_on_rumour {
+  } else if @meeting.is_on_rumour and not @is_on_message() {
     @speak("I know it's only something I heard. But it had got in under the feathers.")
     @speak(@pick(worry.thanks))
   } else {

@@ -2,11 +2,16 @@
 part of game
 
 // Whether a remark puts a "not" before a word of his last rumour, as in "my sister isn't missing".
+// He may bring up several messages at once, so any of those will do too.
 fn Game.is_denial(self, remark: Wording) -> Bool {
   claim if result { not remark.words.is_empty() }
 
   denied = remark.words.filter(word => word.is_denied)
-  @last_told() is some(rumour) and mentions(rumour.wording, denied)
+  if @last_told() is some(rumour) and mentions(rumour.wording, denied) { return true }
+  @heard.any(told => {
+    is_fresh = @telling(told).turn == @storm.turn
+    is_fresh and @storm.is_message(told.story) and mentions(told.wording, denied)
+  })
 }
 
 fn Game.hear_doubt(edit self, said: Wording) {
@@ -36,15 +41,17 @@ fn changes_subject(meant: Intent, said: Wording) -> Bool {
 }
 
 // Your version replaces his, and chases the old one round the huddle. If you have none to give, he
-// drops the version that he told you.
+// drops the version that he told you. Your version of a message goes no further than him.
 fn Game.accept_correction(edit self, rumour: Memory, said: Wording) {
   claim before Ledger.say(_, teller, _, wording) { teller == you and wording == said }
 
   if said.words.is_empty() { return @drop_rumour(rumour) }
   @meeting.disputed = none
   @meeting.is_on_rumour = false
-  @storm.correct(rumour.story, said)
+  is_message = @storm.is_message(rumour.story)
+  if not is_message { @storm.correct(rumour.story, said) }
   if @warmth() is :wind { return @speak(wind.gasp(wind.wear(@penguin(), said.words))) }
+  if is_message { return @speak(phrase.quote(@voice().set_right, said.text)) }
   @speak(@voice().corrected)
   @speak("\"{phrase.with_stop(said.text)}\" There. I'll send that round after the other one.")
 }
@@ -52,6 +59,8 @@ fn Game.accept_correction(edit self, rumour: Memory, said: Wording) {
 fn Game.drop_rumour(edit self, rumour: Memory) {
   @meeting.disputed = none
   @meeting.is_on_rumour = false
-  @storm.drop_version(@meeting.neighbour, rumour)
-  @speak(if @warmth() is :wind { "Dropping. It." } else { "Then I'll stop telling it." })
+  is_message = @storm.is_message(rumour.story)
+  if not is_message { @storm.drop_version(@meeting.neighbour, rumour) }
+  if @warmth() is :wind { return @speak("Dropping. It.") }
+  @speak(if is_message { "Then I won't go by it." } else { "Then I'll stop telling it." })
 }

@@ -13,7 +13,16 @@ import ./wind
 import ./words { Word, Wording }
 import ./worries { Worry }
 
-part bearings, chat, clearing, comfort, corrections, promises, rumours, sending, small_talk
+part arrivals
+part bearings
+part chat
+part clearing
+part comfort
+part corrections
+part promises
+part rumours
+part sending
+part small_talk
 
 pub const remarks_per_turn = 3
 
@@ -30,8 +39,8 @@ data Meeting {
   remarks: Int = 0,
   rumours_told: Int = 0,
   has_shared_worry: Bool = false,
-  is_on_rumour: Bool = false,  // A rumour is the subject, so "no" would be about that.
-  disputed: Memory? = none,    // a rumour that he's waiting to hear your version of
+  is_on_rumour: Bool = false,  // A rumour or a message is the subject, so "no" is about that.
+  disputed: Memory? = none,    // what he's waiting to hear your version of
 }
 
 type Stage = storm | last_words | over
@@ -43,7 +52,7 @@ pub type Game {
   met: Set<Father> = Set(),
   confided: Map<Father, Int> = Map(),
   relieved: Set<Father> = Set(),       // those you comforted after they had confessed
-  heard: List<Memory> = [],            // the rumours that you've been told, oldest first
+  heard: List<Memory> = [],            // the rumours and messages told to you, oldest first
   times_used: Map<Text, Int> = Map(),  // for each written line
   lines: List<Line> = [],              // not yet shown
   murmured: List<Memory> = [],         // the rumours that have been told to eggs

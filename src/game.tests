@@ -1141,3 +1141,92 @@ test "alone at the front, you don't find the words of your messages" {
   shown = storm_after(["/tell Osk I miss my sister", "Soup"] + shuffles(5))
   expect shown.contains("all you can find: Soup.\n")
 }
+
+// The storm where you begin beside Wick, after these lines.
+fn game_after(lines: [Text]) -> Game {
+  var game = Game(69)
+  for typed in lines { game.respond(typed) }
+  game
+}
+
+test "he says who brought a message, and traces it as he would a rumour" {
+  var game = game_after(["Tell Pell it wasn't his fault"] + shuffles(1))
+  expect not text_of(game.reply("/shuffle")).contains("fault") and game.penguin() == :pell
+  game.skip_to(10)
+  expect speeches(game.reply("/shuffle"))[1..] == [
+    "Ansel brought me one item from you, and I have entered it. \"it wasn't his fault.\" Your very words.",
+  ]
+
+  expect text_of(game.reply(each("/who", "Who told you about the fault?"))).lines() == [
+    "Ansel told me, in the middle, 8 shuffles back. What he said was, \"it wasn't his fault.\" He had it from Wick, who had it from you. Oh. So you'd know all about it.",
+    "What you said to Wick was: \"it wasn't his fault\"",
+  ]
+}
+
+test "a message that came in scraps is mended, and isn't called your words" {
+  var game = game_after(["/tell Osk It wasn't his fault"] + shuffles(6))
+  [hello, told] = speeches(game.reply("/shuffle")) else panic("he greets you, and brings it up")
+  expect hello == voices.of(:osk).hello and told.starts_with("Wick brought me word")
+  mended = told.cut_text("what I have is, ").1 else ""
+  expect mended.contains("fault") and mended.words().count() > 5 and not told.contains("words")
+  expect text_of(game.reply("/who")).contains("What he said was, \"Fault.\" He had it from you.")
+}
+
+test "correcting a message only sets him right" {
+  var game = game_after(["/tell Osk It wasn't his fault"] + shuffles(7))
+  before = copy game.storm
+  if each(true, false) { game.respond("No") }
+  version = each("/correct I meant the weather", "No, the weather", "It was never a fault")
+  [answer] = speeches(game.reply(version)) else panic("he gives one answer")
+  expect answer.starts_with("Is that how it is? \"{intent.spoken(version)}.\"")
+  expect game.storm.ledger == before.ledger and game.storm.mind(7).kindness is none
+  expect not text_of(game.reply("/quit")).contains("How your words got there")
+}
+
+test "objecting to a message with no version of your own leaves his rumours alone" {
+  var game = game_after(["/tell Osk It wasn't his fault"] + shuffles(7) + ["No"])
+  had = copy game.storm.mind(7).memories
+  expect speeches(game.reply("")) == ["Then I won't go by it."]
+  expect game.storm.mind(7).memories == had
+}
+
+test "in the wind he traces a message or takes its correction in three words, and starts no rumour" {
+  var game = game_after(["/tell Osk It wasn't his fault"] + shuffles(12))
+  expect speeches(game.reply("/who")) == ["Wick. Told. Me."]
+  expect speeches(game.reply("/correct I meant the weather")) == ["Weather."]
+  expect not game.has_passed_on("I meant the weather")
+}
+
+const two_for_ansel: List<Text> = [
+  "/tell Ansel I miss my sister's kitchen",
+  "/tell Ansel My dog hates the rain",
+]
+
+test "he keeps messages whole through the wind, and brings them up when he's out of it" {
+  var game = game_after(two_for_ansel + shuffles(4))
+  in_wind = text_of(game.reply("/shuffle") + game.reply("Any news?") + game.reply("")).lower_ascii()
+  expect game.penguin() == :ansel and not in_wind.contains("sister") and not in_wind.contains("dog")
+
+  game.skip_to(9)
+  lead = "Wick brought me a few bars from you, rather flat."
+  expect speeches(game.reply("/shuffle")) == [
+    voices.of(:ansel).hello_again,
+    "{lead} \"I miss my sister's kitchen.\" Your very words.",
+    "{lead} \"My dog hates the rain.\" Your very words.",
+  ]
+
+  ending = text_of(game.reply("/quit")).cut_text("The word you sent").0
+  for absent in ["sister", "dog", "How your words got there"] { expect not ending.contains(absent) }
+}
+
+test "denying a word of the first of two messages corrects it" {
+  var game = game_after(two_for_ansel + shuffles(9))
+  expect speeches(game.reply("It was never a kitchen"))[0].contains("so that's how it goes")
+  expect not game.has_passed_on("It was never a kitchen")
+}
+
+test "he doesn't speak of a message as if it were gossip" {
+  var game = game_after(two_for_ansel + shuffles(9))
+  (typed, answers) = each(("Wow", game.voice().on_anything), ("I'm here", game.worry().thanks))
+  expect answers.has(speeches(game.reply(typed))[0])
+}

@@ -16,7 +16,11 @@ claim never uses mind.Mind.be_comforted except [Game.respond]
 claim before Game.respond(_, typed) { last screen.clean returned line and line == typed }
 
 // A rumour or a message is only passed on where it's proved that the teller still holds it.
-claim never uses ledger.Ledger.pass_on except [storm.Storm.pass_on, storm.carry]
+claim never uses ledger.Ledger.pass_on except [
+  storm.Storm.pass_on,
+  storm.carry,
+  storm.Storm.read_back,
+]
 
 // There's one game, so nothing that it has kept is lost by starting again.
 claim before Game.new(_) { Game.new never called }

@@ -18,7 +18,7 @@ fn Game.make_small_talk(edit self, topic: SmallTalk) {
     :egg => voice.egg
     :whereabouts =>
       "On the sea ice, seventy miles from anything to eat, until the mothers come back."
-    :wonder if @meeting.is_on_rumour and @last_told() is some(rumour) =>
+    :wonder if @meeting.is_on_rumour and not @is_on_message() and @last_told() is some(rumour) =>
       @pick(if rumour.is_word_for_word() { wonderings[1..] } else { wonderings[..] })
     :wonder => @pick(voice.on_anything)
   })

@@ -20,6 +20,8 @@ pub data Voice {
   drowsy: List<Text>,    // how he runs on in the middle
   confides: List<Text>,  // how he leads up to a rumour
   corrected: Text,
+  brought: Text,      // how he leads up to a message that has reached him
+  set_right: Text,    // when you correct it. <words> is your version.
   agrees: Text,       // to carry a message
   gasps: List<Text>,  // all that he can manage in the wind
   bends: Text,        // how he turns to his egg when the storm clears
@@ -81,6 +83,8 @@ const osk = Voice {
     "You'd better hear this from somebody who'll say it gently.",
   ],
   corrected: "Is that how it is? Then I'm glad to be wrong. I'd like to be wrong about more things.",
+  brought: "<who> brought me word from you. I'm not used to things arriving.",
+  set_right: "Is that how it is? \"<words>\" Then I'm glad you came to say it yourself.",
   agrees: "For <who>. I'll see that he gets it. Nobody should be left waiting for word.",
   gasps: ["Stay. Close. Here.", "Anyone... out there?", "Still. With you."],
   bends: "Osk looks once towards the sea, and then down.",
@@ -132,6 +136,8 @@ const barnaby = Voice {
     "I've been saving this one, it's the nearest thing I have to a snack.",
   ],
   corrected: "Oh. So there was no fish in it at all? I may have put the fish in myself.",
+  brought: "<who> brought me a little something from you. I did hope it was a fish.",
+  set_right: "Oh! \"<words>\" That's quite a different flavour. I'll have that instead.",
   agrees: "For <who>? I'll carry it very carefully, and I shan't even nibble.",
   gasps: ["So. Very. Hungry.", "Think of squid.", "Wind. Tastes. Bad."],
   bends: "Barnaby lifts what is left of his stomach out of the way.",
@@ -183,6 +189,8 @@ const pell = Voice {
     "Here is an item I can't get to add up.",
   ],
   corrected: "An error! In my figures! Thank you. I feel quite ill. Thank you.",
+  brought: "<who> brought me one item from you, and I have entered it.",
+  set_right: "An error in transit! \"<words>\" There. I have amended my copy.",
   agrees: "One message, for <who>. I have entered it under outgoings.",
   gasps: ["Minus. Fifty. One.", "Lost. Count. Again.", "Ninety more breaths."],
   bends: "Pell counts everyone, gets nine, and bends.",
@@ -231,6 +239,8 @@ const fitch = Voice {
   ],
   confides: ["This is for senior ranks only, you understand.", "Intelligence from the front."],
   corrected: "Just as I suspected. I was repeating the false version to see who'd crack.",
+  brought: "<who> brought me your dispatch, through heavy weather.",
+  set_right: "\"<words>\" Just as I suspected. The first one was in code.",
   agrees: "A dispatch for <who>! Leave it with me. It isn't dangerous, is it?",
   gasps: ["Call. This. Wind?", "Not. Remotely. Frightened.", "You go first."],
   bends: "Fitch makes sure that nobody is watching, and uses quite a small voice.",
@@ -282,6 +292,8 @@ const wick = Voice {
     "Did you know about this? Does everyone know but me?",
   ],
   corrected: "Oh no. Oh, I've told people. I'm so sorry. It's such a relief to be told off, though.",
+  brought: "<who> brought me a message from you! I thought I was in trouble.",
+  set_right: "Oh! \"<words>\" Sorry. I'll worry about that one instead.",
   agrees: "For <who>? Me? Yes. All right. I won't drop it.",
   gasps: ["Is. This. Normal?", "Don't drop. Don't.", "Feet. Can't feel."],
   bends: "Wick checks his egg, and finds that it is still there.",
@@ -330,6 +342,8 @@ const mungo = Voice {
   ],
   confides: ["I don't hold with gossip. Listen.", "You didn't get this from me."],
   corrected: "Hm. Mine was better. But have it your way.",
+  brought: "<who> brought me something from you. I was trying to sleep.",
+  set_right: "\"<words>\" Hm. You might have said so in the first place.",
   agrees: "So I'm the post now. For <who>. Yes, yes, I'll take it.",
   gasps: ["Had. Worse.", "Stop. Fidgeting. Boy.", "Mild, for June."],
   bends: "Mungo creaks down to the grey thing on his feet.",
@@ -378,6 +392,8 @@ const ansel = Voice {
     "Come closer, this wants to be done softly.",
   ],
   corrected: "Oh, but that doesn't scan at all! Very well. The truth so seldom does.",
+  brought: "<who> brought me a few bars from you, rather flat.",
+  set_right: "\"<words>\" Oh, so that's how it goes! I had it in quite the wrong key.",
   agrees: "For <who>! I shall deliver it with feeling.",
   gasps: ["La. La. Ow.", "Voice. Going. Tragic.", "Wind's. Off key."],
   bends: "Ansel, for once, doesn't sing it.",
@@ -426,6 +442,8 @@ const quill = Voice {
   ],
   confides: ["Keep looking ahead, and don't react.", "I have been piecing something together."],
   corrected: "A primary source! Then the whole theory collapses. How exciting.",
+  brought: "<who> brought me a transmission from you. So somebody is out there.",
+  set_right: "\"<words>\" Straight from the source! The rest must have been interference.",
   agrees: "A signal, for <who>. I have always wanted to be a relay.",
   gasps: ["Wind. Means. Something.", "They. Are. Watching.", "Nearly. Flew. Then."],
   bends: "Quill takes his eyes off the stars.",
@@ -435,6 +453,9 @@ test "a gasp is three words at most" {
   for gasp in of(each(Penguin.all)).gasps { expect gasp.words().count() <= 3 }
 }
 
-test "he agrees to carry a message by naming who it's for" {
-  expect phrase.fill(of(each(Penguin.all)).agrees, [("who", "Zed")]).contains("Zed")
+test "he names who a message is for and who brought one, and quotes your version of it" {
+  voice = of(each(Penguin.all))
+  expect phrase.fill(voice.agrees, [("who", "Zed")]).contains("Zed")
+  expect phrase.fill(voice.brought, [("who", "Zed")]).starts_with("Zed brought")
+  expect phrase.quote(voice.set_right, "Soup").contains("\"Soup.\"")
 }

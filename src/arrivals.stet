@@ -1,0 +1,32 @@
+// What a father says of the messages that have reached him.
+part of game
+
+// Returns the messages that he has yet to bring up, in the order that they arrived.
+fn Game.untold_messages(self) -> List<Size> {
+  var arrivals = List<(Turn, Size)>()
+  for at, sent in @storm.messages {
+    :arrived(turn) = sent.fate else continue
+    is_told = @heard.any(told => told.origin == sent.memory.origin)
+    if sent.recipient == @meeting.neighbour and not is_told { arrivals.push((turn, at)) }
+  }
+
+  arrivals.sorted().map(((_, at)) => at)
+}
+
+// Once he has told you, you can trace it or correct it as you would a rumour.
+fn Game.bring_up(edit self, at: Size) {
+  memory = copy @storm.messages[at].memory
+  lead = phrase.fill(@voice().brought, [("who", @name(@telling(memory).teller))])
+  template = if memory.is_word_for_word() {
+    "\"<words>\" Your very words."
+  } else {
+    "The wind had been at it, but what I have is, \"<words>\""
+  }
+
+  @speak(phrase.lead_up(lead, phrase.quote(template, memory.wording.text)))
+  @heard.push(Memory { ..memory, heard_in: @storm.read_back(at) })
+  @meeting.is_on_rumour = true
+}
+
+// Whether the last thing that he told you was a message of yours.
+fn Game.is_on_message(self) -> Bool { @last_told() is some(told) and @storm.is_message(told.story) }
