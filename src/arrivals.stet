@@ -1,5 +1,16 @@
-// What a father says of the messages that have reached him.
+// What your messages do for the father that they reach, and what he says of them.
 part of game
+
+// A kind message relieves a father who had confessed by the time that it arrived.
+fn Game.relieve_by_message(edit self) {
+  for at, sent in @storm.messages {
+    if sent.fate != :arrived(@storm.turn) or not sent.has_comforted() { continue }
+    if @knows_the_worst_of(sent.recipient) and not @relieved.has(sent.recipient) {
+      @relieved.add(sent.recipient)
+      @relieving.add(at)
+    }
+  }
+}
 
 // Returns the messages that he has yet to bring up, in the order that they arrived.
 fn Game.untold_messages(self) -> List<Size> {
@@ -26,6 +37,7 @@ fn Game.bring_up(edit self, at: Size) {
   @speak(phrase.lead_up(lead, phrase.quote(template, memory.wording.text)))
   @heard.push(Memory { ..memory, heard_in: @storm.read_back(at) })
   @meeting.is_on_rumour = true
+  if @relieving.has(at) { @speak(@worry().relief) }
 }
 
 // Whether the last thing that he told you was a message of yours.

@@ -79,8 +79,7 @@ fn Game.show_murmur(edit self, father: Father, speaks_of_you: Bool) {
 fn Game.those_who_murmur_kindness(self) -> List<Father> {
   var chosen = List<Father>(), taken = Set<Text>()
   for father in storm.penguins.sorted_by(each => not @relieved.has(each)) {
-    mind = @storm.mind(father)
-    kindness = as_heard(words.without_name(mind.kindness else continue, mind.penguin))
+    kindness = as_heard(@nameless_kindness(father) else continue)
     if not taken.has(kindness) and chosen.size < most_kindnesses {
       chosen.push(father)
       taken.add(kindness)
@@ -88,6 +87,17 @@ fn Game.those_who_murmur_kindness(self) -> List<Father> {
   }
 
   chosen
+}
+
+// His kindness without his name, or the name of a father whom you gave it to as a message.
+fn Game.nameless_kindness(self, father: Father) -> Text? {
+  mind = @storm.mind(father)
+  kind_words = try mind.kindness
+  by_message = @storm.messages.first_where(sent => {
+    sent.recipient == father and sent.has_comforted() and sent.memory.wording.text == kind_words
+  })
+
+  words.without_name(by_message?.memory.wording.gist() else kind_words, mind.penguin)
 }
 
 // Capitals and punctuation can't be heard, unless they're all that there is, as in ":)".

@@ -6,7 +6,11 @@ fn Game.worry(self) -> Worry { worries.of(@penguin()) }
 // How many stages of his worry he has told you.
 fn Game.stages_told(self) -> Int { @confided.get(@meeting.neighbour) else 0 }
 
-fn Game.has_confessed(self) -> Bool { @stages_told() == @worry().stages.size }
+fn Game.has_confessed(self) -> Bool { @knows_the_worst_of(@meeting.neighbour) }
+
+fn Game.knows_the_worst_of(self, father: Father) -> Bool {
+  @confided.get(father) == worries.of(@storm.mind(father).penguin).stages.size
+}
 
 // He gets there a stage at a time, unless you've been kind to him.
 fn Game.share_worry(edit self) {

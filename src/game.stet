@@ -52,6 +52,7 @@ pub type Game {
   met: Set<Father> = Set(),
   confided: Map<Father, Int> = Map(),
   relieved: Set<Father> = Set(),       // those you comforted after they had confessed
+  relieving: Set<Size> = Set(),        // the messages that brought some of them that relief
   heard: List<Memory> = [],            // the rumours and messages told to you, oldest first
   times_used: Map<Text, Int> = Map(),  // for each written line
   lines: List<Line> = [],              // not yet shown
@@ -257,6 +258,7 @@ fn Game.shuffle(edit self) {
 // Every turn begins here, whether or not you're awake for it.
 fn Game.next_turn(edit self) {
   @storm.shuffle()
+  @relieve_by_message()
   if huddle.neighbour(you, @storm.turn) is some(neighbour) { @meeting = Meeting { neighbour } }
 }
 

@@ -1153,7 +1153,8 @@ test "he says who brought a message, and traces it as he would a rumour" {
   var game = game_after(["Tell Pell it wasn't his fault"] + shuffles(1))
   expect not text_of(game.reply("/shuffle")).contains("fault") and game.penguin() == :pell
   game.skip_to(10)
-  expect speeches(game.reply("/shuffle"))[1..] == [
+  expect speeches(game.reply("/shuffle")) == [
+    phrase.quote(worries.of(:pell).remembers, "it wasn't his fault"),
     "Ansel brought me one item from you, and I have entered it. \"it wasn't his fault.\" Your very words.",
   ]
 
@@ -1229,4 +1230,73 @@ test "he doesn't speak of a message as if it were gossip" {
   var game = game_after(two_for_ansel + shuffles(9))
   (typed, answers) = each(("Wow", game.voice().on_anything), ("I'm here", game.worry().thanks))
   expect answers.has(speeches(game.reply(typed))[0])
+}
+
+fn Game.comforted(self) -> List<Text> {
+  storm.penguins.filter(father => @storm.mind(father).kindness is not none).map(each => @name(each))
+}
+
+test "a kind message comforts the father it's for when it arrives, and none of its carriers" {
+  var game = game_after(["Tell Pell it wasn't his fault"] + shuffles(2))
+  expect game.comforted() == []
+  game.respond("/shuffle")
+  expect game.comforted() == ["Pell"]
+  expect game.shuffle_to(5).contains(voices.of(:wick).hello_again) and game.comforted() == ["Pell"]
+}
+
+test "he quotes a kind message, and in the wind he shelters you for it" {
+  var game = game_after(shuffles(1) + ["/tell Osk It wasn't his fault"] + shuffles(5))
+  greeting = text_of(game.reply("/shuffle"))
+  expect greeting.contains("You said, \"It wasn't his fault.\"")
+  expect greeting.contains("Barnaby brought me word")
+  game.skip_to(12)
+  expect speeches(game.reply("/shuffle")) == ["You. Were. Kind."]
+}
+
+test "a kind message that the wind has touched comforts nobody, even if it reads the same" {
+  var game = game_after(["/tell Osk {each("It wasn't his fault", "Hug.")}"])
+  game.finish()
+  expect game.storm.messages[0].fate is :arrived(_) and game.comforted() == []
+}
+
+test "he keeps whichever kindness he had first" {
+  var game = game_after(["There, there", "/shuffle", "/shuffle", "Tell Wick he's a good father"])
+  expect game.shuffle_to(5).contains("You said, \"There, there.\"")
+
+  var later = game_after(["Tell Ansel I'm proud of him"] + shuffles(5) + ["There, there"])
+  expect later.shuffle_to(2).contains("You said, \"I'm proud of him.\"")
+}
+
+const confession: List<Text> = List.filled(3, "What's wrong?")
+const good_father = "Please tell Wick that he's a good father"
+
+test "a kind message relieves a father who has confessed, even while you sleep" {
+  relief = "    Wick: he's a good father.\n  It is nearly a minute before he checks again.\n"
+  expect storm_after(confession + ["/shuffle", good_father]).contains(relief)
+
+  worn = storm_after(confession + [good_father])
+  expect word_sent(worn)[1..] == ["Barnaby told Wick: \"Father.\"", "It arrived."]
+  expect not worn.contains("Wick: he's a good father.") and not worn.contains("nearly a minute")
+}
+
+test "he speaks his relief once, when you next meet, whatever kindness he had" {
+  opening: List<Text> = each(confession, ["What's wrong?", "There, there", "What's wrong?"])
+  var game = game_after(opening + ["/shuffle", good_father, "Tell Wick I love him"])
+  game.skip_to(8)
+  greeting = speeches(game.reply("/shuffle"))
+  relief = worries.of(:wick).relief
+  expect greeting.size == 4 and greeting[1].contains("he's a good father") and greeting[2] == relief
+  expect greeting[3].contains("I love him") and not speeches(game.reply("I'm here")).has(relief)
+}
+
+test "a message brings no relief to a father who confesses after it has arrived" {
+  lines = shuffles(2) + [good_father] + shuffles(6) + confession
+  shown = storm_after(lines)
+  expect shown.contains(worries.of(:wick).stages[2]) and shown.contains("Wick: he's a good father.")
+  expect not shown.contains(worries.of(:wick).relief) and not shown.contains("nearly a minute")
+}
+
+test "the carrier's name doesn't make a message a different kindness" {
+  ending = storm_after(["Don't worry", "Tell Ansel don't worry, Wick"]).cut_text("The word you").0
+  expect ending.lower_ascii().count("don't worry") == 1
 }

@@ -10,15 +10,26 @@ pub type Fate = carried | lost | arrived(Turn)
 // It's kept apart from its holder's memories, so that he can't gossip, confide or murmur it.
 pub type Message {
   pub readonly recipient: Father,
+  pub readonly is_kind: Bool,
   pub readonly holder: Father,
   pub readonly memory: Memory,  // as its holder has it
   pub readonly fate: Fate = :carried,
 }
 
-pub fn Message.new(recipient: Father, holder: Father, take memory: Memory) -> Message {
+pub fn Message.new(
+  recipient: Father,
+  is_kind: Bool,
+  holder: Father,
+  take memory: Memory,
+) -> Message {
   require recipient != you and holder != you and holder != recipient
 
-  Message { recipient, holder, memory }
+  Message { recipient, is_kind, holder, memory }
+}
+
+// Whether it's kind, and has reached him without the wind ever touching it.
+pub fn Message.has_comforted(self) -> Bool {
+  @is_kind and @fate is :arrived(_) and @memory.is_word_for_word()
 }
 
 // Takes a turn in this weather. `penguin` is its holder.

@@ -8,7 +8,7 @@ fn Game.send_word(edit self, recipient: Penguin, tone: Tone, said: Wording) {
     return @speak("No, I won't carry that to {recipient.title}. He's cold enough as it is.")
   }
 
-  @storm.send(@storm.father_of(recipient), said)
+  @storm.send(@storm.father_of(recipient), tone is :kind, said)
   if @warmth() is :wind { return @speak("For {recipient.title}. Right.") }
   @speak(phrase.fill(@voice().agrees, [("who", recipient.title)]))
 }

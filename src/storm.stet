@@ -124,7 +124,7 @@ pub fn Storm.shuffle(edit self) {
 
   @turn += 1
   weather(edit @minds, @turn, edit @rng)
-  carry(edit @messages, edit @ledger, @minds, @turn, edit @message_rng)
+  carry(edit @messages, edit @ledger, edit @minds, @turn, edit @message_rng)
   @gossip()
 }
 

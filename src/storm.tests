@@ -105,7 +105,9 @@ fn storm_of_messages(seed: Int, said: Wording) -> Storm {
   var storm = Storm(seed)
   loop {
     if huddle.neighbour(you, storm.turn) is some(carrier) {
-      for recipient in penguins.filter(father => father != carrier) { storm.send(recipient, said) }
+      for recipient in penguins.filter(father => father != carrier) {
+        storm.send(recipient, false, said)
+      }
     }
 
     if storm.is_last_turn() { return storm }
