@@ -1300,3 +1300,142 @@ test "the carrier's name doesn't make a message a different kindness" {
   ending = storm_after(["Don't worry", "Tell Ansel don't worry, Wick"]).cut_text("The word you").0
   expect ending.lower_ascii().count("don't worry") == 1
 }
+
+// <it> is a word that only messages for one father have, so it can be looked for anywhere.
+table Note | frame: Str                                    | is_kind: Bool | is_sent: Bool {
+  kind     | "the <it> wasn't his fault"                   | true          | true
+  kind_too | "I'm sorry, my <it> died too"                 | true          | true
+  wordless | "There, there"                                | true          | true
+  plain    | "I miss my sister's <it> and the old kitchen" | false         | true
+  wrong    | "that's wrong, it isn't a <it>"               | false         | true
+  cruel    | "the <it> was his fault"                      | false         | false
+}
+
+data Errand { recipient: Penguin, note: Note, is_command: Bool }
+type Deed = move(Move) | send(Errand)
+
+fn marker(recipient: Penguin) -> Text { "zib{recipient.name}a" }
+fn Errand.text(self) -> Text { @note.frame.replace("<it>", marker(@recipient)) }
+
+fn Errand.typed(self) -> Text {
+  name = @recipient.title
+  if @is_command { "/tell {name} {@text()}" } else { "Please tell {name} that {@text()}" }
+}
+
+// Whether each carrier was out of the wind for all the time that he had it.
+fn Game.is_untouched(self, at: Size) -> Bool {
+  trail = @storm.ledger.trail(@storm.messages[at].memory.heard_in).reversed()
+  for step in 1..trail.size {
+    for turn in trail[step - 1].turn..=trail[step].turn {
+      if huddle.warmth(trail[step].teller, turn) is :wind { return false }
+    }
+  }
+
+  true
+}
+
+// What each father should have by now, going by what was typed.
+data Expected {
+  sent: List<Errand> = [],
+  kindness: Map<Father, Text> = Map(),
+  untold: List<Size> = [],
+}
+
+fn Game.expect_arrivals(self, edit expected: Expected, since: Turn, lines: [Line]) {
+  for turn in since + 1..=@storm.turn {
+    for at, errand in expected.sent {
+      if @storm.messages[at].fate != :arrived(turn) { continue }
+      expected.untold.push(at)
+      father = @storm.father_of(errand.recipient)
+      if errand.note.is_kind and @is_untouched(at) and not expected.kindness.has(father) {
+        expected.kindness[father] = errand.text()
+      }
+    }
+  }
+
+  var due = List<Size>()
+  if since != @storm.turn and @warmth() is not :wind {
+    due = expected.untold.filter(at => expected.sent[at].recipient == @penguin())
+    expected.untold.retain(at => not due.has(at))
+  }
+
+  told = speeches(lines).filter(text => text.contains(" brought me "))
+  expect told.size == due.size
+  for place, at in due {
+    memory = @storm.messages[at].memory
+    expect told[place].starts_with("{@name(@telling(memory).teller)} brought me")
+    expect told[place].contains(memory.wording.text) and not memory.is_worn
+    expect told[place].ends_with("\"{expected.sent[at].text()}.\" Your very words.")
+      == @is_untouched(at)
+  }
+}
+
+test "however you play, a message only shows itself to you through the father it's for" (
+  seed: Int,
+  first: Errand,
+  deeds: List<Deed>,
+) {
+  set_time_limit(120s)
+  var game = Game(seed), expected = Expected {}, at = 0
+  script = [Deed.send(first)] + deeds + [Deed.move(:sister)]
+  while game.stage is :storm {
+    deed = script[at % script.size]
+    at += 1
+    father = game.meeting.neighbour
+    typed = match deed {
+      :move(move) => move.typed
+      :send(errand) => if errand.recipient == game.penguin() { "/tell" } else { errand.typed() }
+    }
+
+    (meant, said) = intent.said_to(game.penguin(), typed)
+    if deed is :send(errand) {
+      if errand.note.is_sent and typed != "/tell" { expected.sent.push(errand) }
+    } else if meant is :comfort and not expected.kindness.has(father) {
+      expected.kindness[father] = if said.text.is_empty() { "There, there." } else { said.text }
+    }
+
+    since = game.storm.turn
+    lines = game.reply(typed)
+    expect game.storm.messages.size == expected.sent.size
+    game.expect_arrivals(edit expected, since, lines)
+    for line in lines {
+      :speech(speaker, text) = line else continue
+      for other in Penguin.all.filter(penguin => penguin.title != speaker) {
+        expect not text.lower_ascii().contains(marker(other))
+      }
+    }
+
+    for each in storm.penguins {
+      mind = game.storm.mind(each)
+      expect mind.kindness == expected.kindness.get(each)
+      expect not mind.memories.any(memory => memory.wording.text.lower_ascii().contains("zib"))
+    }
+  }
+
+  listed =
+    word_sent(screen.render(game.reply(""), none)).filter(line => line.starts_with("You told"))
+  expect listed.map(line => "{line.cut_text(": ").1 else ""}")
+    == expected.sent.map(errand => "\"{errand.text()}\"")
+}
+
+test "calling the carrier by name changes nothing about a message but how it's quoted" (
+  seed: Int,
+  turn: Turn,
+  errand: Errand,
+  spelling: Spelling,
+  position: Position,
+) {
+  set_time_limit(120s)
+  var plain = Game(seed)
+  plain.skip_to(turn)
+  var named = copy plain
+  typed = with_name(errand.typed(), spelled(named.penguin(), spelling), position)
+  expect nameless(named.reply(typed)) == nameless(plain.reply(errand.typed()))
+  while not plain.is_over() {
+    expect nameless(named.reply("/shuffle")) == nameless(plain.reply("/shuffle"))
+  }
+
+  for sent in named.storm.messages {
+    expect typed.ends_with(named.storm.ledger.tellings[sent.memory.origin].wording.text)
+  }
+}
