@@ -3,6 +3,8 @@ part of game
 
 // A kind message relieves a father who had confessed by the time that it arrived.
 fn Game.relieve_by_message(edit self) {
+  claim identical(self, Game { ..old self, relieved: @relieved, relieving: @relieving })
+
   for at, sent in @storm.messages {
     if sent.fate != :arrived(@storm.turn) or not sent.has_comforted() { continue }
     if @knows_the_worst_of(sent.recipient) and not @relieved.has(sent.recipient) {
@@ -14,6 +16,8 @@ fn Game.relieve_by_message(edit self) {
 
 // Returns the messages that he has yet to bring up, in the order that they arrived.
 fn Game.untold_messages(self) -> List<Size> {
+  claim every at in result { @has_reached_him(at) }
+
   var arrivals = List<(Turn, Size)>()
   for at, sent in @storm.messages {
     :arrived(turn) = sent.fate else continue
@@ -26,6 +30,10 @@ fn Game.untold_messages(self) -> List<Size> {
 
 // Once he has told you, you can trace it or correct it as you would a rumour.
 fn Game.bring_up(edit self, at: Size) {
+  require huddle.neighbour(you, @storm.turn) is not none
+  proved require @has_reached_him(at) and @warmth() is not :wind
+  claim @storm.messages == old @storm.messages
+
   memory = copy @storm.messages[at].memory
   lead = phrase.fill(@voice().brought, [("who", @name(@telling(memory).teller))])
   template = if memory.is_word_for_word() {

@@ -2,6 +2,8 @@
 part of game
 
 fn Game.look_round(edit self) {
+  claim is_silent(old self, self)
+
   for warmth in Warmth.all {
     var groups = List<Text>()
     for spot in 0..=huddle.size / 2 {

@@ -28,6 +28,8 @@ fn Game.greet(edit self) {
 
 fn Game.hear_remark(edit self, remark: Wording, is_question: Bool = false) {
   claim before Ledger.say(_, teller, _, wording) { teller == you and wording == remark }
+  claim before Storm.say(_, wording) { wording == remark }
+  claim before Storm.correct(_, _, wording) { wording == remark }
   claim starts_no_dispute(old self, self)
 
   if @meeting.is_on_rumour and @is_denial(remark) { return @hear_correction(remark) }

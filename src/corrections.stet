@@ -20,6 +20,8 @@ fn Game.hear_doubt(edit self, said: Wording) {
 
 fn Game.hear_correction(edit self, said: Wording) {
   claim before Ledger.say(_, teller, _, wording) { teller == you and wording == said }
+  claim before Storm.say(_, wording) { wording == said }
+  claim before Storm.correct(_, _, wording) { wording == said }
   claim said.words.is_empty() or starts_no_dispute(old self, self)
 
   rumour = @told_about(said.words) else @last_told() else return @hear_remark(said)
@@ -44,6 +46,7 @@ fn changes_subject(meant: Intent, said: Wording) -> Bool {
 // drops the version that he told you. Your version of a message goes no further than him.
 fn Game.accept_correction(edit self, rumour: Memory, said: Wording) {
   claim before Ledger.say(_, teller, _, wording) { teller == you and wording == said }
+  claim @meeting.disputed is none
 
   if said.words.is_empty() { return @drop_rumour(rumour) }
   @meeting.disputed = none
@@ -57,6 +60,8 @@ fn Game.accept_correction(edit self, rumour: Memory, said: Wording) {
 }
 
 fn Game.drop_rumour(edit self, rumour: Memory) {
+  claim @meeting.disputed is none
+
   @meeting.disputed = none
   @meeting.is_on_rumour = false
   is_message = @storm.is_message(rumour.story)

@@ -116,10 +116,28 @@ pub fn Game.respond(edit self, typed: Str) {
       or (old @stage is :storm and wording == intent.said_to((old self).penguin(), typed).1)
   }
 
-  // So is whatever is kept as your kindness.
-  claim before Mind.be_comforted(_, kind_words) {
+  // So is whatever he keeps as your kindness, unless a message brings it.
+  claim before Storm.comfort(_, _, kind_words) {
     (meant, said) = intent.said_to((old self).penguin(), typed)
     meant is :comfort and kind_words == as_kindness(said.text)
+  }
+
+  // A message is only sent when you give him one that isn't an insult, and is for the father that
+  // you named.
+  claim before Storm.send(sender, recipient, is_kind, _) {
+    intent.said_to((old self).penguin(), typed).0 is :message(named, tone)
+      and sender.mind(recipient).penguin == named
+      and tone is not :insulting
+      and is_kind == (tone is :kind)
+  }
+
+  // A line that gives him a message neither starts a rumour nor corrects one.
+  claim before Storm.say(_, _) {
+    intent.said_to((old self).penguin(), typed).0 is not :message(_, _)
+  }
+
+  claim before Storm.correct(_, _, _) {
+    intent.said_to((old self).penguin(), typed).0 is not :message(_, _)
   }
 
   // Comfort only goes into the ledger if it names something of yours.
@@ -147,12 +165,14 @@ pub fn Game.respond(edit self, typed: Str) {
     @storm.mind(father).kindness == ((old @storm).mind(father).kindness else as_kindness(said.text))
   }
 
-  // If he takes it as an insult, nobody has gained a kindness or lost one.
+  // If he takes it as an insult or a message, nobody has gained a kindness or lost one, unless a
+  // shuffle has followed and a kind message has arrived.
   claim if old @stage is :storm
-      and intent.said_to((old self).penguin(), typed) returns (:small_talk(:insult), _) {
-    every father in storm.penguins {
-      @storm.mind(father).kindness == (old @storm).mind(father).kindness
-    }
+      and intent.said_to((old self).penguin(), typed) returns (
+        :small_talk(:insult) | :message(_, _),
+        _,
+      ) {
+    storm.only_messages_comfort(old @storm, @storm)
   }
 
   // Whenever a shuffle brings you to a father whom you've comforted, he brings it up.
@@ -224,12 +244,21 @@ pub fn Game.respond(edit self, typed: Str) {
     :remark => @hear_remark(said)
   }
 
+  prove if old @meeting.disputed is not none { @meeting.disputed is none }
+  prove if meant is :small_talk(:insult) | :message(_, _) {
+    every father in storm.penguins {
+      @storm.mind(father).kindness == (old @storm).mind(father).kindness
+    }
+  }
+
   // If he has asked for your version, the shuffle waits for it.
   if @meeting.disputed is not none { return }
   if @meeting.remarks + 1 == remarks_per_turn { @shuffle() } else { @meeting.remarks += 1 }
 }
 
 fn Game.show_help(edit self) {
+  claim is_silent(old self, self)
+
   for line in help { @lines.push(:aside(line)) }
 }
 
@@ -238,6 +267,7 @@ fn Game.shuffle(edit self) {
   claim before Ledger.say(_, teller, _, _) { teller != you }
   claim moves_on(old self, self)
   claim starts_no_dispute(old self, self)
+  claim storm.only_messages_comfort(old @storm, @storm)
   claim if @stage is :storm {
     brings_up_kindness(old self, self)
   } else {
@@ -257,9 +287,11 @@ fn Game.shuffle(edit self) {
 
 // Every turn begins here, whether or not you're awake for it.
 fn Game.next_turn(edit self) {
+  claim storm.only_messages_comfort(old @storm, @storm)
+
   @storm.shuffle()
-  @relieve_by_message()
   if huddle.neighbour(you, @storm.turn) is some(neighbour) { @meeting = Meeting { neighbour } }
+  @relieve_by_message()
 }
 
 fn Game.arrive(edit self) {

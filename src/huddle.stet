@@ -61,6 +61,9 @@ pub fn neighbour(father: Father, turn: Turn) -> Father? {
 
 // Returns the first turn after this one in which they stand side by side, if the storm has one.
 pub fn next_meeting(one: Father, other: Father, turn: Turn) -> Turn? {
+  claim if result is some(first) { first > turn and are_side_by_side(one, other, first) }
+  claim every later in turn + 1..(result else turns) { not are_side_by_side(one, other, later) }
+
   for later in turn + 1..turns {
     if neighbour(one, later) == other { return later }
   }

@@ -12,7 +12,8 @@ import ./storm
 
 // Words only become yours by way of `respond`, and it's only given the line that was just read.
 claim never uses ledger.Ledger.say except [Game.respond, storm.Storm.let_slip]
-claim never uses mind.Mind.be_comforted except [Game.respond, storm.carry]
+claim never uses mind.Mind.be_comforted except [storm.Storm.comfort, storm.carry]
+claim never uses storm.Storm.comfort except [Game.respond]
 claim before Game.respond(_, typed) { last screen.clean returned line and line == typed }
 
 // A rumour or a message is only passed on where it's proved that the teller still holds it.

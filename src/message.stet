@@ -4,6 +4,7 @@ import random { Rng }
 import ./cast { Penguin }
 import ./huddle { Father, Turn, Warmth, you }
 import ./mind { Memory }
+import ./wind
 
 pub type Fate = carried | lost | arrived(Turn)
 
@@ -15,6 +16,32 @@ pub type Message {
   pub readonly memory: Memory,  // as its holder has it
   pub readonly fate: Fate = :carried,
 }
+  // It's never handed to you, and it has arrived just when the father it's for has it.
+  claim @holder != you and @recipient != you and (@fate is :arrived(_)) == (@holder == @recipient)
+  claim @memory.story == @memory.origin and @memory.author == you
+  claim not @memory.is_worn or wind.is_gasp(@memory.wording)
+  claim every method { @is_later_than(old self) }
+
+// It's the same message, and if it had arrived or been lost, it has stayed where it was. Once it
+// has arrived and is whole, nothing changes it.
+pub spec fn Message.is_later_than(self, was: Message) -> Bool {
+  @recipient == was.recipient
+    and @is_kind == was.is_kind
+    and @memory.origin == was.memory.origin
+    and (was.fate is :carried or (@fate == was.fate and @holder == was.holder))
+    and (was.fate is not :arrived(_) or was.memory.is_worn or @memory == was.memory)
+}
+
+// Whether its holder should hand it to this father in this turn.
+pub spec fn Message.is_due_to(self, father: Father, turn: Turn) -> Bool {
+  father != you
+    and huddle.are_side_by_side(@holder, father, turn)
+    and (father == @recipient or any later in turn + 1..huddle.turns {
+      huddle.are_side_by_side(father, @recipient, later) and every sooner in turn + 1..=later {
+        not huddle.are_side_by_side(@holder, @recipient, sooner)
+      }
+    })
+}
 
 pub fn Message.new(
   recipient: Father,
@@ -23,6 +50,7 @@ pub fn Message.new(
   take memory: Memory,
 ) -> Message {
   require recipient != you and holder != you and holder != recipient
+  proved require memory.story == memory.origin and memory.author == you and not memory.is_worn
 
   Message { recipient, is_kind, holder, memory }
 }
@@ -34,6 +62,19 @@ pub fn Message.has_comforted(self) -> Bool {
 
 // Takes a turn in this weather. `penguin` is its holder.
 pub fn Message.weather(edit self, penguin: Penguin, warmth: Warmth, edit rng: Rng) {
+  claim @holder == old @holder
+
+  // On its way it fares as any memory does. Once it has arrived it can only be mended.
+  claim if old @fate is :lost or (old @fate is :arrived(_) and warmth is :wind) {
+    @memory == old @memory
+  } else {
+    mind.is_weathered(penguin, warmth, old @memory, @memory)
+  }
+
+  claim if old @fate is :carried {
+    @fate == if warmth is :wind and @memory.wording.words.is_empty() { :lost } else { :carried }
+  }
+
   if @fate is :lost { return }
   if warmth is not :wind { return mind.mend(penguin, edit @memory, edit rng) }
   if @fate is :arrived(_) { return }
@@ -43,6 +84,10 @@ pub fn Message.weather(edit self, penguin: Penguin, warmth: Warmth, edit rng: Rn
 
 // Returns the neighbour that its holder gives it to in this turn, or none if it stays where it is.
 pub fn Message.next_holder(self, turn: Turn) -> Father? {
+  claim every father: Father {
+    (result == father) == (@fate is :carried and @is_due_to(father, turn))
+  }
+
   if @fate is not :carried { return none }
   beside = try huddle.neighbour(@holder, turn)
   if beside == you { return none }
@@ -55,6 +100,10 @@ pub fn Message.next_holder(self, turn: Turn) -> Father? {
 
 // `heard_in` is the entry in the ledger in which the new holder is told it.
 pub fn Message.hand_to(edit self, hearer: Father, heard_in: Size, turn: Turn) {
+  proved require @fate is :carried
+    and hearer != you
+    and huddle.are_side_by_side(@holder, hearer, turn)
+
   @holder = hearer
   @memory.heard_in = heard_in
   if hearer == @recipient { @fate = :arrived(turn) }

@@ -45,6 +45,13 @@ spec fn is_short_of_breath(before: Game, after: Game) -> Bool {
   }
 }
 
+// This message is for the father beside you, and he has it.
+spec fn Game.has_reached_him(self, at: Size) -> Bool {
+  at < @storm.messages.size
+    and @storm.messages[at].fate is :arrived(_)
+    and @storm.messages[at].recipient == @meeting.neighbour
+}
+
 // A bare /comfort has no words of its own.
 spec fn as_kindness(text: Str) -> Str {
   if text.is_empty() { "There, there." } else { text }

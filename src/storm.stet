@@ -40,6 +40,19 @@ pub type Storm {
       is_slip(@minds[index_of(telling.teller)].penguin, telling.wording)
     }
   }
+  // Each message is with a father who was told it, and whom it has comforted if it could.
+  claim every message in @messages { is_held(@ledger.tellings, @minds, message, @turn) }
+  // No father has a rumour that began as a message.
+  claim every at, _ in penguins {
+    every memory in @minds[at].memories {
+      every message in @messages { memory.origin != message.memory.origin }
+    }
+  }
+  // No message is forgotten, and one that has arrived or been lost never moves again.
+  claim every method {
+    @messages.size >= (old @messages).size
+      and every at, was in old @messages { @messages[at].is_later_than(was) }
+  }
   claim every method { keeps_kindness(old self, self) }
   claim every method { (old @ledger.tellings).is_prefix_of(@ledger.tellings) }
 
@@ -121,6 +134,9 @@ pub fn Storm.shuffle(edit self) {
   require not @is_last_turn()
   claim before Ledger.say(_, teller, _, _) { teller != you }
   claim @turn == old @turn + 1
+  claim @messages.size == (old @messages).size
+    and every at, was in old @messages { has_moved_as_due(was, @messages[at], @turn) }
+  claim only_messages_comfort(old self, self)
 
   @turn += 1
   weather(edit @minds, @turn, edit @rng)
@@ -172,6 +188,7 @@ fn Storm.begin_story(edit self, teller: Father, wording: Wording) {
 // You give the penguin beside you a new version of a story, in your own words.
 pub fn Storm.correct(edit self, story: Size, wording: Wording) {
   require not wording.words.is_empty()
+  proved require not @is_message(story)
 
   origin = @ledger.say(you, @turn, wording)
   @deliver(Memory { story, origin, author: you, heard_in: origin, wording })
@@ -209,6 +226,7 @@ fn Storm.deliver(edit self, take memory: Memory) {
   proved require memory.heard_in < @ledger.tellings.size
   proved require was_told(@ledger.tellings, @ledger.tellings[memory.heard_in].hearer, memory, @turn)
   proved require @can_talk(@ledger.tellings[memory.heard_in].hearer)
+  proved require every message in @messages { memory.origin != message.memory.origin }
   proved require not memory.is_worn
     or (@warmth(@ledger.tellings[memory.heard_in].hearer) is :wind and wind.is_gasp(memory.wording))
 

@@ -109,6 +109,8 @@ pub fn split(text: Str) -> List<Text> {
 
 // Returns what comes before the first word, that word as it was typed, and what comes after it.
 pub fn cut_word(text: Str) -> (Str, Str, Str) {
+  claim text.ends_with(result.2)
+
   (gap, rest) =
     unicode.split_prefix_where(text, c => not is_in_word(c) or only_joins(c) or is_mark(c))
   var end = 0
@@ -125,9 +127,12 @@ pub fn cut_word(text: Str) -> (Str, Str, Str) {
 // what follows, as a quotation mark does, belongs to that.
 pub fn after(text: Str, word: Str) -> Str? {
   from text
+  claim if result is some(later) { text.ends_with(later) }
 
   var rest = text
   while not rest.is_empty() {
+    invariant text.ends_with(rest)
+
     (_, next, later) = cut_word(rest)
     if next == word {
       gap = unicode.split_prefix_where(later, c => is_gap(c)).0
