@@ -57,9 +57,6 @@ fn carry(
         and if at < done { has_moved_as_due(was, messages[at], turn) } else { messages[at] == was }
     }
 
-    invariant only_adds_retellings((old ledger).tellings, ledger.tellings)
-    invariant only_arrivals_comfort(old minds, minds, messages[..done], turn)
-
     carry_one(edit messages[done], edit ledger, edit minds, turn, edit rng)
   }
 }

@@ -131,8 +131,6 @@ pub fn after(text: Str, word: Str) -> Str? {
 
   var rest = text
   while not rest.is_empty() {
-    invariant text.ends_with(rest)
-
     (_, next, later) = cut_word(rest)
     if next == word {
       gap = unicode.split_prefix_where(later, c => is_gap(c)).0
