@@ -6,11 +6,11 @@ pub type Tone = kind | plain | insulting
 const message_openings = ["/tell ", "tell ", "please tell ", "please, tell "]
 
 // Returns who a line sends word to, and the word as you typed it. The carrier's name only addresses
-// him, so the line is recognised without it.
-fn message_in(carrier: Penguin, typed: Str) -> (Penguin, Str)? {
+// him, so it goes by `line`, which is what you typed without that name.
+fn message_in(carrier: Penguin, typed: Str, line: Str) -> (Penguin, Str)? {
+  from typed
   claim if result is some((_, message)) { typed.ends_with(message) }
 
-  line = words.without_name(typed, carrier)
   is_command = line.starts_with("/")
   if typed.starts_with("/") and not is_command { return none }
 

@@ -129,12 +129,12 @@ pub fn said_to(father: Penguin, typed: Str) -> (Intent, Wording) {
     or result.1.gist() == words.without_name(result.1.text, father)
   claim result.1.words == words.parse(result.1.gist()).words
 
-  if message_in(father, typed) is some((recipient, text)) {
+  line = words.without_name(typed, father)
+  if message_in(father, typed, line) is some((recipient, text)) {
     gist = words.without_name(text, father)
     return (:message(recipient, tone_of(recipient, gist)), heard_as(text, gist))
   }
 
-  line = words.without_name(typed, father)
   if line == typed { return (of(typed), words.parse(spoken(typed))) }
   if typed.starts_with("/") { return command_to(father, typed) }
   if line.starts_with("/") and typed.find('/') is some(at) {

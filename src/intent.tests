@@ -220,11 +220,8 @@ test "a not doesn't run on into the next thing that you say" {
 }
 
 fn sent_by_wick(typed: Str) -> Text {
-  if message_in(:wick, typed) is some((recipient, text)) {
-    "{recipient.title} <{text}>"
-  } else {
-    ""
-  }
+  (:message(recipient, _), said) = said_to(:wick, typed) else return ""
+  "{recipient.title} <{said.text}>"
 }
 
 test sent_by_wick {
@@ -265,7 +262,7 @@ test "there's no message without one of the other seven names, or without words"
     "I tell Osk everything",
   ]
 
-  expect lines.filter(line => message_in(:wick, line) is not none) == []
+  expect lines.filter(line => sent_by_wick(line) != "") == []
 }
 
 test "whatever follows the name is sent just as it was typed" (rest: Text) {
