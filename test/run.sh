@@ -39,3 +39,20 @@ expect_text "That's the cold talking."
 { echo "I miss my sister"; seq 7 | sed 's,.*,/shuffle,'; printf '/who '; cat line; echo; } |
   "$PROGRAM" --seed 69 > out
 expect_text "Osk: I told you no such thing."
+
+# The message in README.md goes as it's shown there.
+{ echo "Tell Pell it wasn't his fault"; seq 10 | sed 's,.*,/shuffle,'; } | "$PROGRAM" --seed 69 > out
+expect_text "Pell: You said, \"it wasn't his fault.\" I have been over it three hundred and six times"
+expect_text "Pell: Ansel brought me one item from you, and I have entered it. \"it wasn't his fault.\""
+
+# Every remark of the storm is a message of 20,000 words. One for your neighbour only gets a hint.
+for _ in $(seq 30); do
+  for name in Ansel Osk; do printf '/tell %s ' "$name"; cat line; echo; done
+done | "$PROGRAM" --seed 69 > out
+expect_text "Ansel: Wick brought me a few bars from you"
+expect_text "The huddle has broken up"
+
+# A message may come after 100,000 calls of the carrier's name, and speak of "him" as often.
+{ seq 100000 | sed 's/.*/Wick--/' | tr -d '\n'; printf 'tell Pell '
+  seq 100000 | sed 's/.*/I love him,/' | tr '\n' ' '; echo; } | "$PROGRAM" --seed 69 > out
+expect_text "Pell: I love him, I love him,"
