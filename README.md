@@ -23,6 +23,7 @@ tells it sooner to someone who has been kind.
 | correct it | No, she's in Leeds. | `/correct WORDS` |
 | comfort him | It wasn't your fault. | `/comfort WORDS` |
 | draw him out | What's wrong? Any news? | |
+| send word to another father | Tell Osk it wasn't his fault. | `/tell NAME WORDS` |
 | keep quiet | (an empty line) | |
 | see who is where | | `/look` |
 | move on | | `/shuffle` |
@@ -38,6 +39,24 @@ Comfort stays with the father you gave it to. It's passed on only when it names 
 or "our", as "I'm sorry, my dog died too" does. He can't tell a possession from an endearment, so
 "my friend" counts as something of yours.
 
+### Sending word
+"Tell NAME", "Please tell NAME" or `/tell NAME` gives your neighbour a message for one of the other
+seven. With `--seed 69`, say "Tell Pell it wasn't his fault" to Wick, and type `/shuffle` ten times:
+
+    Pell: You said, "it wasn't his fault." I have been over it three hundred and six times, and it
+      comes out the same every time.
+    Pell: Ansel brought me one item from you, and I have entered it. "it wasn't his fault." Your
+      very words.
+
+After each shuffle its holder delivers it, hands it to a neighbour who will get there sooner, or
+keeps it. The wind wears it on the way, and one with no telling words is lost there. A kind message
+that the wind never touched comforts the father it's for, and relieves him if he has confessed.
+Nobody will carry an insult, and a message never becomes a rumour.
+
+He brings it up when you next meet out of the wind, and you can then ask who told him, or correct
+him. The ending shows what became of each message.
+
+### What they guess at
 The penguins go by phrases and a small English vocabulary, and guess at the rest. They will
 sometimes take you the wrong way, and the commands are there for when it matters.
 
@@ -55,9 +74,14 @@ sometimes take you the wrong way, and the commands are there for when it matters
   one of about 50 plainly bad words that isn't denied. Other cruelty in kind words, such as "I hope
   you never find him" or "I hope your brother dies", still passes for comfort. `/comfort` always
   comforts.
+- **Messages.** A message is kind, or an insult, if it would be so said to his face, with "he",
+  "him" and "his" read as "you" and "your". So it has all the limits of those guesses, and they take
+  every "he" for the father it's for. "Tell Osk my dog bit me and I hate him" is refused, and "I'm
+  sure he's fine" isn't kind, because "I'm sure you're fine" isn't. His name isn't read as "you", so
+  "Tell Osk I hate Osk" is carried. No command makes a message kind.
 - **Subjects.** When you ask who told him, a subject follows "about", or comes straight after
-  `/who`. If none of its telling words is in a rumour that he has told you, he says so. "Who said my
-  dog died?" names no subject, so he may answer it with his last rumour.
+  `/who`. If none of its telling words is in a rumour or a message that he has told you, he says
+  so. "Who said my dog died?" names no subject, so he may answer it with his last rumour.
 
 ## What's proved, and what's tested
 The proofs run from the line that the game is given to the lines that it hands back. Cleaning up
@@ -74,8 +98,17 @@ changing the game by a new function that isn't a method.
   That no rumour reaches you any other way, that your remarks do get round, and his account of who
   told him are only tested.
 - **Asking who told him.** It's proved that when he reads a subject in your question, he only traces
-  a rumour in which he finds a word of it. Reading the subject, finding its words in a rumour and
-  admitting that your words have changed are only tested.
+  a rumour or a message in which he finds a word of it. Reading the subject, finding its words in a
+  rumour and admitting that your words have changed are only tested.
+- **Messages.** It's proved that a message is with one father, who was told it, and is never handed
+  to you. After each shuffle it goes to the neighbour that the rule gives, or stays if there's none,
+  unless the wind has left it no words. Once it's lost or has reached the father that he took you to
+  name, it never moves again. It's proved that a message only comforts that father, and only if it
+  was taken as kind and was never worn. Such a message always leaves him with a kindness, and one
+  that he gains by it is your words as they were sent. It's proved that a line that he takes as a
+  message starts and corrects no rumour, and that no father has a rumour that began as a message.
+  Reading the name, the words and the tone, that it's worn in each spell of wind, relief, what he
+  says of it, correcting it and its part of the ending are only tested.
 - **Small talk.** It's proved that a line that he takes as small talk is never passed on. Nor is one
   that he takes as a question about his worry or another father, unless he has asked for your
   version and it doesn't open as a question. Recognising those lines is only tested.
@@ -84,20 +117,21 @@ changing the game by a new function that isn't a method.
   game puts each penguin through the weather of every turn, and can't end before the last. Unless
   you sleep you're shown every turn, and one beside a father lasts three remarks or until
   `/shuffle`, with one line more each time that he asks for your version of a rumour.
-- **Comfort.** It's proved that a father keeps your first line that he takes as comfort, whatever
-  happens afterwards, and that whenever you come beside him again he quotes it, or in the wind says
-  "You. Were. Kind." It's proved that comfort starts no rumour unless "my" or "our" is among the
-  words that he reads in it. Recognising comfort, that it's kept by him alone, and which comfort
-  with a "my" is passed on are only tested.
+- **Comfort.** It's proved that a father keeps your first line that he takes as comfort, unless a
+  kind message came first. He keeps that kindness whatever happens afterwards, and whenever you come
+  beside him again he quotes it, or in the wind says "You. Were. Kind." It's proved that comfort
+  starts no rumour unless "my" or "our" is among the words that he reads in it. Recognising comfort,
+  that it's kept by him alone, and which comfort with a "my" is passed on are only tested.
 - **Insults.** It's proved that a line that he takes as an insult gives no father a kindness, takes
-  none away, and isn't passed on. Recognising an insult is only tested.
+  none away, and isn't passed on or carried. Recognising an insult is only tested.
 - **Names.** It's proved that what's kept as your words or your kindness is the line as you typed
-  it, except that a command loses its beginning, and one with no words comforts him with "There,
-  there." That just the command is cut off, that your words are quoted rightly in a trail, that his
-  name changes nothing else, and how the other fathers are spoken of, are only tested.
+  it, except that a command or a message loses its beginning, and a command with no words comforts
+  him with "There, there." That no more than that is cut off, that your words are quoted rightly in
+  a trail, that his name changes nothing else, and how the other fathers are spoken of, are only
+  tested.
 - **The wind.** It's proved that it spares one word or two, takes one of three, and leaves three of
   any more. They're the ones that he cares most about, the earlier in a tie, each once and in the
-  order that he heard them. His memories are all worn in the wind and none is out of it, and each
+  order that he heard them. His rumours are all worn in the wind and none is out of it, and each
   is mended from two memories of his own, with all the kept words still among its telling words.
   How much he cares for each, and that the sentence really says them, are only tested.
 - **Three words.** It's proved that a penguin in the wind tells another a gasp of three telling
@@ -109,8 +143,9 @@ changing the game by a new function that isn't a method.
 
 ## Where things are
 All in src/: `huddle` says who stands where, `words`, its parts and `lexicon` read a remark, `wind`
-wears it down and `thaw` mends it. `mind`, `ledger` and `storm` carry the rumours about. `game` and
-its parts are the conversation, and `intent` and `cruelty` guess what you mean. The penguins are
-written in `cast`, `voices`, `pasts` and `worries`, which give away their secrets. The main claims
-are below the types `Ledger`, `Storm` and `Game` and on `Game.respond`, whose terms are in
-`promises`.
+wears it down and `thaw` mends it. `mind`, `ledger` and `storm` carry the rumours about, and
+`message` and `carrying` your messages. `game` and its parts are the conversation, and `intent`,
+`cruelty` and `errands` guess what you mean. The penguins are written in `cast`, `voices`, `pasts`
+and `worries`, which give away their secrets. The main claims are below the types `Ledger`,
+`Message`, `Storm` and `Game`, and on `Storm.shuffle` and `Game.respond`, whose terms are in
+`carrying` and `promises`.
