@@ -51,7 +51,8 @@
 - The punctuation that sets off his name goes with it. Of two commas round it one stays, unless they
   interrupt a phrase, as in "I'm not, Wick, happy". A command may follow his name.
 - A name inside a longer word, such as "wicked", "quills" or "pell-mell", isn't a name.
-- Another father's name is news, as anyone's is, so "Hello, Pell" is passed on if you say it to Wick.
+- Another father's name is news, as anyone's is, so "Hello, Pell" is passed on if you say it to
+  Wick.
 - A rumour about a father may reach him, and he passes it on as if it were about somebody else.
 - Each penguin lets slip one thing of his own, which goes round like any rumour, even back to him.
 - One telling word of a subject is enough, even if a penguin supplied it. He traces the rumour with
