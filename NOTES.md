@@ -1,10 +1,5 @@
 # Notes
 
-## Open questions
-- Should "Tell Wick Pell is sad", said to Wick, be a message? The ticket says that a line that names
-  none of the other seven after "Tell" isn't one, but rule 7 has him take it as "Tell Pell is sad".
-  Rule 7 is kept, so Pell is sent "is sad". `/tell Wick Pell is sad` does the same.
-
 ## Rules that must always hold
 1. Every rumour traces back, through fathers who really stood side by side, to something that was
    really said.
@@ -30,6 +25,8 @@
 13. A message comforts nobody but the father it's for, and only if it reached him just as I typed
     it.
 14. A message never becomes a rumour.
+15. Asking what I told him starts no rumour, and changes nothing that any father remembers.
+16. He never answers that with news that I only told to another father.
 
 ## Other rules
 - The storm lasts two laps of the huddle, so that you meet every father twice.
@@ -59,7 +56,17 @@
   the most of them, and the latest in a tie. "That rumour" is no subject, and nor is what comfort is
   about, as in "I'm sorry about your egg. Who told you that?"
 - Asked about a rumour that he had straight from you, he says where and when you told him, and
-  admits it if it has changed since.
+  admits it if it has changed since. With no shuffle since, it was "just now", even in the wind.
+- Asking what you told him goes by the words alone, so any punctuation will do. By rule 7, his own
+  name isn't one of the words.
+- He says back your news as he has it now, so it may be scraps or mended. In the wind he gasps the
+  scraps, and points to you as their source.
+- Comfort or a question that he passes on is news. A message isn't, nor is your correction of one.
+- A correction only replaces your news once it has reached him. If you gave it to another father,
+  he says back neither version.
+- Asking what you told him counts as a remark and changes the subject, even if he has no news.
+- Hearing your own words said back doesn't make any father less keen to tell you what became of
+  them.
 - A correction is a new thing said, so its trail begins with you. It replaces the old version in
   each penguin that it reaches, and is worn by the wind like anything else.
 - A bare "no" makes him ask for your version, and doesn't count towards the shuffle. If you have
@@ -73,6 +80,8 @@
 - A message is the rest of the line, less the punctuation after the name and, without `/tell`, an
   opening "that". A quotation mark, bracket or asterisk that opens the message is kept. "Tell Osk's
   brother" names nobody, and an emoji or the carrier's name alone is no words.
+- "Tell Wick Pell is sad", said to Wick, is a message for Pell, who is sent "is sad". So is
+  `/tell Wick Pell is sad`.
 - The carrier's name inside a message is quoted with it, but isn't one of its telling words.
 - A message, or an insult that he refuses to carry, counts as a remark and changes the subject. A
   `/tell` that only gets a hint does neither. Once the storm has cleared, `/tell` only gets a hint.
