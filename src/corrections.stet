@@ -35,7 +35,8 @@ fn Game.hear_correction(edit self, said: Wording) {
 // though it gives him none.
 fn changes_subject(meant: Intent, said: Wording) -> Bool {
   match meant {
-    :ask_news | :ask_source | :ask_trouble | :comfort | :message(_, _) => true
+    :ask_news | :ask_source | :ask_trouble | :ask_what_you_said => true
+    :comfort | :message(_, _) => true
     :small_talk(topic) => topic is not :wonder
     :question => intent.opens_as_question(said.gist())
     else => false

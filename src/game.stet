@@ -21,6 +21,7 @@ part comfort
 part corrections
 part promises
 part rumours
+part saying_back
 part sending
 part small_talk
 
@@ -231,6 +232,7 @@ pub fn Game.respond(edit self, typed: Str) {
     :ask_news => @give_news(said)
     :ask_source => @name_source(said)
     :ask_trouble => @share_worry()
+    :ask_what_you_said => @say_back()
     :comfort => {
       @hear_comfort(said)
       @answer_as_well(said)

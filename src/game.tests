@@ -1439,3 +1439,114 @@ test "calling the carrier by name changes nothing about a message but how it's q
     expect typed.ends_with(named.storm.ledger.tellings[sent.memory.origin].wording.text)
   }
 }
+
+const no_news = "I've had no news from you."
+
+test "asked what you told him, he says it back" {
+  var game = game_after(["I miss my sister's kitchen"])
+  question = each("What did I tell you?", "What did I say, Wick?", "Wick, what did I just say")
+  expect game.reply(question) == [:speech("Wick", "You told me, \"I miss my sister's kitchen.\"")]
+  expect speeches(game.reply(question))[0] == "You told me, \"I miss my sister's kitchen.\""
+}
+
+test "he says back only your latest news, and asking is a remark" {
+  var game = game_after(["My dog hates the rain", "Anna moved to Leeds"])
+  lines = game.reply("do you remember what i just said")
+  expect lines[0] == :speech("Wick", "You told me, \"Anna moved to Leeds.\"")
+  expect lines[1] is :heading(_) and game.storm.turn == 1
+}
+
+test "with no news from you he says so, and your question doesn't go round" {
+  shown = storm_after(["Do you remember what I told you?"])
+  expect shown.starts_with("    Wick: {no_news}\n")
+  expect not shown.contains("How your words got there")
+
+  var windy = game_after(shuffles(4))
+  expect windy.reply("What did I say?") == [:speech("Fitch", "Nothing. From. You.")]
+}
+
+test "comfort and small talk aren't news, and he still remembers the comfort" {
+  var game = game_after(["It wasn't your fault", "Thanks"])
+  expect speeches(game.reply("What did I say?"))[0] == no_news and game.storm.turn == 1
+  for _ in 0..6 { game.respond("/shuffle") }
+  expect text_of(game.reply("/shuffle")).contains("You said, \"It wasn't your fault.\"")
+}
+
+test "whatever he would pass on is news, and a message isn't" {
+  news = each("I'm sorry, my dog died too", "Do you like pizza?", "Wick, I miss my sister")
+  var game = game_after([news, each("Tell Pell I love soup", "What do you think of Pell?")])
+  expect speeches(game.reply("What did I say?"))[0] == "You told me, \"{phrase.with_stop(news)}\""
+
+  var corrected = game_after(two_for_ansel + shuffles(9) + ["/correct It was a cat"])
+  expect speeches(corrected.reply("What did I say?")) == [no_news]
+}
+
+test "you can correct what he says back" {
+  shown =
+    storm_after(["My dog hates the rain", "What did I say?", "/correct My cat hates the rain"])
+  expect shown.contains("Wick: \"My cat hates the rain.\" There. I'll send that round")
+  ending = shown.cut_text("The storm clears").1 else ""
+  expect ending.contains("You told Wick: \"My cat hates the rain\"")
+  expect not ending.lower_ascii().contains("dog")
+}
+
+test "asking isn't a correction, or the version that he asked for, and it changes the subject" {
+  var game = game_after(["I miss my sister's kitchen"] + shuffles(7)), unasked = copy game
+  if each(true, false) { game.respond("No") }
+  expect game.reply("Do you remember what I said?") == [:speech("Osk", no_news)]
+  expect game.meeting.remarks == 1
+  expect game.storm.mind(7).memories == unasked.storm.mind(7).memories
+
+  var doubted = copy game
+  expect not text_of(doubted.reply("No")).contains("How does it really go")
+  answer = game.reply("/who sister")
+  expect answer == unasked.reply("/who sister") and text_of(answer).starts_with("Wick told me")
+}
+
+test "a correction that you gave him is news" {
+  var game = game_after(["I miss my sister's kitchen"] + shuffles(7) + ["No, she's in Leeds"])
+  expect speeches(game.reply("What did I say?")) == ["You told me, \"No, she's in Leeds.\""]
+}
+
+test "he passes over news that he has given up, and says back the rest as the wind has left it" {
+  var game = game_after(["I miss my sister's kitchen", "My dog hates the rain", "What did I say?"])
+  _ = game.shuffle_to(5)
+  lead = "I had this from you, but the wind has been at it. What I have now is,"
+  [first] = speeches(game.reply("What did I say?")) else panic("he gives one answer")
+  expect first.starts_with(lead) and first.contains("dog")
+
+  for typed in ["No", ""] { game.respond(typed) }
+  second = speeches(game.reply("What did I say?"))[0]
+  expect second.starts_with(lead) and second.contains("sister") and not second.contains("kitchen")
+}
+
+test "a correction that you gave another father replaces your news once it has reached him" {
+  (start, has_reached) = each((0, false), (1, true))
+  var game = game_after(shuffles(start) + ["I miss my sister's kitchen"])
+  father = game.meeting.neighbour
+  story = game.storm.ledger.tellings.size - 1
+  for typed in shuffles(7) + ["/correct My sister is in Leeds"] { game.respond(typed) }
+  expect game.his_version(story) == "My sister is in Leeds"
+
+  _ = game.shuffle_to(father)
+  held = copy game.storm.mind(father).memory_of(story) else panic("he has some version of it")
+  expect held.is_correction() == has_reached
+  [answer] = speeches(game.reply("What did I say?")) else panic("he gives one answer")
+  expect answer.contains(if has_reached { "Nothing. From. You." } else { held.wording.text })
+}
+
+test "in the wind he says back the scraps of your news" {
+  var game = game_after(shuffles(4) + ["I miss my sister"])
+  expect game.reply("What did I say?") == [
+    :narration("He points his beak at you. This is all that's left of what you told him."),
+    :speech("Fitch", "Miss. Sister."),
+  ]
+}
+
+test "a longer question is any other question, and after the storm it's for your egg" {
+  var game = game_after(["My dog hates the rain"])
+  expect speeches(game.reply("What did I say to upset you?"))[0]
+    == "Oh no, is this a test? I knew there'd be a test."
+  while game.stage is :storm { game.respond("/shuffle") }
+  expect text_of(game.reply("What did I say?")).starts_with("\"What did I say?\"\nIt's warm")
+}

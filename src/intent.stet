@@ -18,6 +18,7 @@ pub type Intent =
   | ask_news
   | ask_source
   | ask_trouble
+  | ask_what_you_said
   | comfort
   | correction
   | doubt
@@ -48,6 +49,11 @@ const asking_trouble = """
   bothering you, troubling you, worrying you, are you worried, are you afraid, are you scared,
   tell me more, tell me about it, tell me about yourself, you can tell me, ^ go on, what happened $,
   what do you mean, ^ why $, why do you ask, talk about it, something wrong, anything wrong
+  """
+const asking_what_you_said = """
+  ^ what did i tell you $, ^ what did i just tell you $, ^ what did i say $, ^ what did i just say $,
+  ^ do you remember what i told you $, ^ do you remember what i just told you $,
+  ^ do you remember what i said $, ^ do you remember what i just said $
   """
 const comforting = """
   there there, its ok, its okay, its alright, its all right, thats ok, thats okay, thats alright,
@@ -166,12 +172,13 @@ pub fn of(typed: Str) -> Intent {
 fn of_speech(typed: Str) -> Intent {
   if is_cruel(typed) { return :small_talk(:insult) }
 
+  line = as_phrase(typed)
+  if has_any(line, asking_what_you_said) { return :ask_what_you_said }
   if request_in(typed) is some(request) {
     return if comforts_as_well(typed, request) { :comfort } else { request }
   }
 
   if is_comfort(typed) { return :comfort }
-  line = as_phrase(typed)
   if has_any(line, doubting) and not has_any(line, not_doubting) { return :doubt }
   if small_talk_in(typed, line) is some(topic) { return :small_talk(topic) }
   if typed.ends_with("?") or has_any(line, asking) { :question } else { :remark }

@@ -12,6 +12,27 @@ test "asking for news" {
   expect of(each("Any news?", "what have you heard about Anna")) == :ask_news
 }
 
+const what_you_said = [
+  "What did I tell you",
+  "What did I say",
+  "Do you remember what I told you",
+  "Do you remember what I said",
+]
+
+test "asking what you told him, in any capitals, with or without a just or a question mark" {
+  question = each(what_you_said).replace(" I ", each(" I ", " I just ")) + each("", "?", "?!", ".")
+  for typed in [copy question, question.lower_ascii(), question.upper_ascii()] {
+    expect of(typed) == :ask_what_you_said
+  }
+}
+
+test "with any other word in it, a line doesn't ask what you told him" {
+  question = each(what_you_said).words().map(word => "{word}")
+  var longer = copy question
+  longer.insert(each(0..=question.size), each("so", "Pell", "2", "just just"))
+  expect said_to(:wick, "{longer.join(" ")}?").0 != :ask_what_you_said
+}
+
 test "correcting him" {
   expect of(each("That's not what I said!", "you've got it wrong", "/correct soup")) == :correction
   expect of(each("No, she's in Leeds", "Actually it was a kitchen", "no")) == :doubt

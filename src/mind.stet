@@ -18,6 +18,7 @@ pub data Memory {
 }
 
 pub fn Memory.is_correction(self) -> Bool { @origin != @story }
+pub fn Memory.is_first_hand(self) -> Bool { @heard_in == @origin }
 pub fn Memory.is_word_for_word(self) -> Bool { not @is_worn and @mends == 0 }
 
 pub type Mind {
@@ -43,8 +44,7 @@ pub fn Mind.is_news(self, offered: Memory) -> Bool {
   if @dropped.get(offered.story) is some(origin) and offered.origin <= origin { return false }
   known = @memory_of(offered.story) else return true
   if offered.origin != known.origin { return offered.origin > known.origin }
-  was_there = known.heard_in == known.origin
-  offered.mends > known.mends and not was_there
+  offered.mends > known.mends and not known.is_first_hand()
 }
 
 pub fn Mind.hear(edit self, take memory: Memory, warmth: Warmth) {

@@ -43,6 +43,16 @@ fn Game.appeal(self, memory: Memory) -> Int {
 }
 
 // Every rumour that you hear comes through here, and so goes into the ledger.
+fn Game.hear_rumour(edit self, memory: Memory) {
+  require huddle.neighbour(you, @storm.turn) is not none
+  proved require @storm.mind(@meeting.neighbour).memories.has(memory)
+
+  heard_in = @storm.pass_on(@meeting.neighbour, memory)
+  prove @storm.ledger.tellings[heard_in].hearer == you
+  @heard.push(Memory { ..memory, heard_in })
+  @meeting.is_on_rumour = true
+}
+
 fn Game.confide(edit self, memory: Memory) {
   require huddle.neighbour(you, @storm.turn) is not none
   proved require @storm.mind(@meeting.neighbour).memories.has(memory)
@@ -53,11 +63,8 @@ fn Game.confide(edit self, memory: Memory) {
     and entry.wording == memory.wording
   claim @lines.last() is some(:speech(_, line)) and line.contains(memory.wording.text)
 
-  heard_in = @storm.pass_on(@meeting.neighbour, memory)
-  prove @storm.ledger.tellings[heard_in].hearer == you
-  @heard.push(Memory { ..memory, heard_in })
+  @hear_rumour(memory)
   @meeting.rumours_told += 1
-  @meeting.is_on_rumour = true
   text = memory.wording.text
   if @warmth() is :wind {
     @narrate("He is holding on to something that he heard. This is all that's left of it.")
