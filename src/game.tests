@@ -1550,3 +1550,25 @@ test "a longer question is any other question, and after the storm it's for your
   while game.stage is :storm { game.respond("/shuffle") }
   expect text_of(game.reply("What did I say?")).starts_with("\"What did I say?\"\nIt's warm")
 }
+
+test "he had your news from you just now, unless there has been a shuffle since" {
+  var game = game_after(["I miss my sister's kitchen", "What did I tell you?"])
+  what_you_said = "What you said to Wick was: \"I miss my sister's kitchen\""
+  question = each("/who", "Who told you about my sister?")
+  expect text_of(game.reply(question)).starts_with("Why, you did, just now.\n{what_you_said}\n")
+
+  _ = game.shuffle_to(5)
+  game.respond("What did I tell you?")
+  expect text_of(game.reply(question)).lines() == [
+    "Why, you did, in the middle, 9 shuffles back. I'm afraid it has changed since.",
+    what_you_said,
+  ]
+}
+
+test "in the wind he says that it was just now in three words" {
+  var game = game_after(shuffles(4) + ["I miss my sister", "What did I say?"])
+  expect speeches(game.reply("/who"))[0] == "You... just now."
+
+  var later = game_after(shuffles(1) + ["I miss my sister"] + shuffles(12) + ["What did I say?"])
+  expect speeches(later.reply("/who")) == ["You. Told. Me."]
+}

@@ -151,7 +151,9 @@ fn Game.trace_back(edit self, rumour: Memory) {
   // The first step is his telling you, and he only passes on what he was told.
   trail = @storm.ledger.trail(rumour.heard_in)
   if @warmth() is :wind {
-    return @speak("{words.capitalised(@name(trail[1].teller))}. Told. Me.")
+    teller = words.capitalised(@name(trail[1].teller))
+    is_just_now = trail[1].turn == @storm.turn
+    return @speak(if is_just_now { "{teller}... just now." } else { "{teller}. Told. Me." })
   }
 
   @speak(@account_of(rumour, trail[1..]))
@@ -165,7 +167,8 @@ fn Game.trace_back(edit self, rumour: Memory) {
 fn Game.account_of(self, rumour: Memory, trail: [Telling]) -> Text {
   told = trail[0]
   place = scenery.whereabouts(huddle.warmth(told.teller, told.turn))
-  when = "{place}, {(@storm.turn - told.turn).with_noun("shuffle", "shuffles")} back"
+  ago = @storm.turn - told.turn
+  when = if ago == 0 { "just now" } else { "{place}, {ago.with_noun("shuffle", "shuffles")} back" }
   if told.teller == you {
     // He may have mended it back into just what you said.
     is_changed = rumour.wording.gist() != told.wording.gist()
