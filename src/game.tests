@@ -1572,3 +1572,27 @@ test "in the wind he says that it was just now in three words" {
   var later = game_after(shuffles(1) + ["I miss my sister"] + shuffles(12) + ["What did I say?"])
   expect speeches(later.reply("/who")) == ["You. Told. Me."]
 }
+
+test "hearing your own words said back doesn't change what gossip you're told" (seed: Int) {
+  set_time_limit(120s)
+  var asked = Game(seed), unasked = Game(seed)
+  while unasked.stage is :storm {
+    if unasked.storm.turn < 5 {
+      news = Subject.all[unasked.storm.turn].told
+      expect asked.reply(news) == unasked.reply(news)
+      asked.respond("What did I say?")
+    } else {
+      expect asked.reply("Any news?") == unasked.reply("Any news?")
+    }
+
+    expect asked.reply("/shuffle") == unasked.reply("/shuffle")
+  }
+
+  expect asked.reply("") == unasked.reply("")
+}
+
+test "he doesn't marvel at your own words as if they had been round the huddle" {
+  var game = game_after(["I miss my sister's kitchen", "What did I say?"])
+  on_anything = game.voice().on_anything
+  expect on_anything.has(speeches(game.reply("Wow"))[0])
+}

@@ -17,7 +17,8 @@ fn Game.best_rumour(self, about: [Word]) -> Memory? {
   untold = @storm.mind(@meeting.neighbour).memories.filter(memory => {
     is_just_yours = memory.mends == 0 and @telling(memory).teller == you
     is_recent = @last_heard(memory) is some(turn) and @storm.turn - turn < turns_till_fresh
-    is_repeat = @heard.any(told => told.wording.gist() == memory.wording.gist())
+    is_repeat =
+      @heard.any(told => not @is_said_back(told) and told.wording.gist() == memory.wording.gist())
     not is_just_yours and not is_repeat and (not is_recent or mentions(memory.wording, about))
   })
 
@@ -29,15 +30,20 @@ fn Game.best_rumour(self, about: [Word]) -> Memory? {
 
 fn Game.telling(self, memory: Memory) -> read Telling { @storm.ledger.tellings[memory.heard_in] }
 
-// Scraps don't count as hearing a story, since you'll want to know what they became.
+// Scraps don't count as hearing a story, and nor do your own words, since you'll want to know what
+// they became.
 fn Game.last_heard(self, memory: Memory) -> Turn? {
-  latest = try @heard.last_where(told => told.origin == memory.origin and not told.is_worn)
+  latest = try @heard.last_where(told => {
+    told.origin == memory.origin and not told.is_worn and not @is_said_back(told)
+  })
+
   @telling(latest).turn
 }
 
 // He likes what he's fond of, and you like what doesn't sound like something you've heard.
 fn Game.appeal(self, memory: Memory) -> Int {
-  echoes = @heard.count(told => mentions(told.wording, memory.wording.words))
+  echoes =
+    @heard.count(told => not @is_said_back(told) and mentions(told.wording, memory.wording.words))
   bonus = if memory.author == you { 6 } else { 0 }
   @storm.mind(@meeting.neighbour).fondness(memory) + bonus - 4 * echoes
 }

@@ -28,3 +28,8 @@ fn Game.say_back(edit self) {
     @speak(phrase.quote("{lead} What I have now is, \"<words>\"", text))
   }
 }
+
+// Whether a thing that you heard was only your own news, which he had added nothing to.
+fn Game.is_said_back(self, told: Memory) -> Bool {
+  told.author == you and told.mends == 0 and @telling(told).source == told.origin
+}

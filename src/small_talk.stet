@@ -18,12 +18,19 @@ fn Game.make_small_talk(edit self, topic: SmallTalk) {
     :egg => voice.egg
     :whereabouts =>
       "On the sea ice, seventy miles from anything to eat, until the mothers come back."
-    :wonder if @meeting.is_on_rumour and not @is_on_message() and @last_told() is some(rumour) =>
+    :wonder if @gossip_in_hand() is some(rumour) =>
       @pick(if rumour.is_word_for_word() { wonderings[1..] } else { wonderings[..] })
     :wonder => @pick(voice.on_anything)
   })
 
   @run_on()
+}
+
+// The rumour that's the subject, unless it's only a message or your own words said back.
+fn Game.gossip_in_hand(self) -> Memory? {
+  if not @meeting.is_on_rumour or @is_on_message() { return none }
+  rumour = try @last_told()
+  if @is_said_back(rumour) { none } else { rumour }
 }
 
 // The first is only true of a rumour that has been through the wind.
