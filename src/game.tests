@@ -237,6 +237,7 @@ table Move  | typed: Str {
   lean      | "/comfort"
   soothe    | "/comfort shh now"
   dispute   | "/correct"
+  recall    | "Do you remember what I said?"
 }
 
 type Step = move(Move) | anything(Text)
@@ -1595,4 +1596,108 @@ test "he doesn't marvel at your own words as if they had been round the huddle" 
   var game = game_after(["I miss my sister's kitchen", "What did I say?"])
   on_anything = game.voice().on_anything
   expect on_anything.has(speeches(game.reply("Wow"))[0])
+}
+
+// <it> is a word that you only say to one father, so it can be looked for anywhere.
+table Talk   | frames: Str {
+  news       | "My <it> hates the rain"
+  sympathy   | "I'm sorry, my <it> died too"
+  correction | "/correct It was only a <it>"
+  ask_first  | "What did I say?|/correct She has a <it>"
+  give_up    | "What did I say?|No|"
+  object     | "/correct|"
+  message    | "/tell Osk I love my <it>"
+  gossip     | "Any news?"
+  thanks     | "Thanks"
+  shuffle    | "/shuffle"
+}
+
+// A line of yours that went into the ledger as a rumour or a correction.
+data News { entry: Size, story: Size, hearer: Father, typed: Text, is_given_up: Bool = false }
+
+// Says a line, and keeps `told` up to date with what comes of it.
+fn Game.reply_noting(edit self, typed: Str, edit told: List<News>) {
+  hearer = @meeting.neighbour
+  disputed = @meeting.disputed?.origin
+  entry = @storm.ledger.tellings.size
+  answer = speeches(@reply(typed)).first() else ""
+  if answer is "Then I'll stop telling it." | "Dropping. It." {
+    for edit news in told {
+      if news.entry == disputed and news.hearer == hearer { news.is_given_up = true }
+    }
+  }
+
+  if @storm.mind(hearer).memories.first_where(held => held.origin == entry) is some(memory) {
+    if memory.author == you {
+      told.push(News { entry, story: memory.story, hearer, typed: intent.spoken(typed) })
+    }
+  }
+}
+
+// Whether anyone has told him a later version of the same story.
+fn Game.is_replaced(self, news: News, told: [News]) -> Bool {
+  later = told.filter(other => other.story == news.story and other.entry > news.entry)
+  for at, telling in @storm.ledger.tellings {
+    if telling.hearer != news.hearer { continue }
+    var start = at
+    while @storm.ledger.tellings[start].source is some(source) { start = source }
+    if later.any(other => other.entry == start) { return true }
+  }
+
+  false
+}
+
+fn Game.expect_said_back(edit self, told: [News]) {
+  father = @meeting.neighbour
+  latest = told.last_where(news => {
+    news.hearer == father and not news.is_given_up and not @is_replaced(news, told)
+  })
+
+  is_in_wind = @warmth() is :wind
+  [answer] = speeches(@reply("What did I tell you?")) else panic("he gives one answer")
+  for other in Penguin.all.filter(penguin => penguin != @penguin()) {
+    expect not answer.lower_ascii().contains(marker(other))
+  }
+
+  news = latest else {
+    expect answer == if is_in_wind { "Nothing. From. You." } else { no_news }
+    return
+  }
+
+  // He only calls it your words if he has been out of the wind ever since.
+  since = @storm.ledger.tellings[news.entry].turn
+  var is_whole = true
+  for turn in since..=@storm.turn {
+    if huddle.warmth(father, turn) is :wind { is_whole = false }
+  }
+
+  version = @his_version(news.story) else panic("he still has it")
+  expect answer.contains(version) and answer.starts_with("You told me") == is_whole
+  expect not is_whole or answer == "You told me, \"{news.typed}.\""
+
+  source = text_of(@reply("/who"))
+  expect source.contains("just now") == (since == @storm.turn)
+  expect source.starts_with(if is_in_wind { "You." } else { "Why, you did" })
+  expect is_in_wind or source.ends_with("What you said to {@name(father)} was: \"{news.typed}\"")
+}
+
+test "however you play, he says back the latest news that he had from you and still has" (
+  seed: Int,
+  talks: List<Talk>,
+) {
+  set_time_limit(120s)
+  var game = Game(seed), told = List<News>(), at = 0
+  script = (talks + [Talk.news]).flat_map(talk => talk.frames.split('|').map(frame => "{frame}"))
+  while game.stage is :storm {
+    // The question is put in a copy, with remarks to spare, so that no shuffle follows it.
+    var asked = copy game
+    asked.meeting.remarks = 0
+    asked.expect_said_back(told)
+    for father in storm.penguins {
+      expect asked.storm.mind(father).memories == game.storm.mind(father).memories
+    }
+
+    game.reply_noting(script[at % script.size].replace("<it>", marker(game.penguin())), edit told)
+    at += 1
+  }
 }

@@ -42,6 +42,7 @@ table Move | typed: Str                      | said: Str                       |
   lean     | "/comfort"                      | "There, there."                 | true
   who      | "Who told you?"                 | ""                              | false
   news     | "Any news?"                     | ""                              | false
+  recall   | "What did I tell you?"          | ""                              | false
   quiet    | ""                              | ""                              | false
   look     | "/look"                         | ""                              | false
   shuffle  | "/shuffle"                      | ""                              | false
@@ -99,6 +100,11 @@ fn expect_true_quotations(turns: [Scene]) {
         " was: "
       ) else panic("it quotes you")
       expect was_said_to(turns[..=at], father, quotation)
+    }
+
+    for speech in turn.speeches {
+      quotation = speech.text.strip_prefix("You told me, ") else continue
+      expect was_said_to(turns[..=at], speech.speaker, quotation.trim_suffix(".\"") + "\"")
     }
   }
 }
