@@ -106,7 +106,7 @@ spec fn has_moved_as_due(was: Message, now: Message, turn: Turn) -> Bool {
   every father: Father { not was.is_due_to(father, turn) }
 }
 
-spec fn only_adds_retellings(before: [Telling], after: [Telling]) -> Bool {
+pub spec fn only_adds_retellings(before: [Telling], after: [Telling]) -> Bool {
   before.is_prefix_of(after)
     and every at in before.size..after.size { after[at].source is not none }
 }

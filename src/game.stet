@@ -147,13 +147,14 @@ pub fn Game.respond(edit self, typed: Str) {
     teller != you or meant is not :comfort or said.names_something_of_yours()
   }
 
-  // Small talk never goes into the ledger. Nor does a question about his worry or another father,
-  // unless it's the version that he asked for, as "It was Pell, wasn't it?" would be.
+  // Small talk never goes into the ledger, and nor does asking what you told him. Nor does a
+  // question about his worry or another father, unless it's the version that he asked for, as "It
+  // was Pell, wasn't it?" would be.
   claim before Ledger.say(_, teller, _, _) {
     (meant, said) = intent.said_to((old self).penguin(), typed)
     is_version = old @meeting.disputed is not none and not intent.opens_as_question(said.gist())
     teller != you or match meant {
-      :small_talk(_) => false
+      :small_talk(_) | :ask_what_you_said => false
       :question => is_version or not is_private((old self).penguin(), said)
       else => true
     }
@@ -174,6 +175,15 @@ pub fn Game.respond(edit self, typed: Str) {
         _,
       ) {
     storm.only_messages_comfort(old @storm, @storm)
+  }
+
+  // If you ask what you told him, he says it back, and nobody's memory changes until the shuffle.
+  claim if old @stage is :storm
+      and intent.said_to((old self).penguin(), typed) returns (:ask_what_you_said, _) {
+    Game.say_back returned _
+      and Storm.drop_version never called
+      and (old @meeting.remarks == 2
+        or (says_back_news(old self, self) and leaves_minds_alone(old self, self)))
   }
 
   // Whenever a shuffle brings you to a father whom you've comforted, he brings it up.

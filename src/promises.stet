@@ -52,6 +52,38 @@ spec fn Game.has_reached_him(self, at: Size) -> Bool {
     and @storm.messages[at].recipient == @meeting.neighbour
 }
 
+// The ledger has this version beginning as your own words, said to the father beside you.
+spec fn Game.had_from_you(self, memory: Memory) -> Bool {
+  if memory.origin >= @storm.ledger.tellings.size { return false }
+  said = @storm.ledger.tellings[memory.origin]
+  said.teller == you and said.hearer == @meeting.neighbour and memory.heard_in == memory.origin
+}
+
+// No rumour has begun, and every father and every message is just as it was.
+spec fn leaves_minds_alone(before: Game, after: Game) -> Bool {
+  storm.only_adds_retellings(before.storm.ledger.tellings, after.storm.ledger.tellings)
+    and after.storm.messages == before.storm.messages
+    and every father in storm.penguins {
+      identical(after.storm.mind(father), before.storm.mind(father))
+    }
+}
+
+// He says one thing. It has in it the latest of the rumours that he holds and had from you, or else
+// says that there's none.
+spec fn says_back_news(before: Game, after: Game) -> Bool {
+  [:speech(_, text)] = speech_in(lines_since(before, after)) else return false
+  held = before.storm.mind(before.meeting.neighbour).memories
+  if not held.any(memory => before.had_from_you(memory)) {
+    return text == "I've had no news from you." or text == "Nothing. From. You."
+  }
+
+  any news in held {
+    before.had_from_you(news) and text.contains(news.wording.text) and every other in held {
+      not before.had_from_you(other) or other.origin <= news.origin
+    }
+  }
+}
+
 // A bare /comfort has no words of its own.
 spec fn as_kindness(text: Str) -> Str {
   if text.is_empty() { "There, there." } else { text }

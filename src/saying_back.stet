@@ -3,6 +3,14 @@ part of game
 
 // Returns the last thing that he had from your own lips, of the rumours that he still holds.
 fn Game.latest_news(self) -> Memory? {
+  claim if result is some(news) {
+    @storm.mind(@meeting.neighbour).memories.has(news) and @had_from_you(news)
+  }
+
+  claim every memory in @storm.mind(@meeting.neighbour).memories {
+    if @had_from_you(memory) { result is some(news) and news.origin >= memory.origin }
+  }
+
   held = @storm.mind(@meeting.neighbour).memories
   yours = held.filter(memory => memory.author == you and memory.is_first_hand())
   yours.max_by(memory => memory.origin)
@@ -10,6 +18,9 @@ fn Game.latest_news(self) -> Memory? {
 
 // He says it as he has it now, and you can then trace it or correct it as you would any rumour.
 fn Game.say_back(edit self) {
+  claim leaves_minds_alone(old self, self)
+  claim says_back_news(old self, self)
+
   news = @latest_news() else {
     @meeting.is_on_rumour = false
     if @warmth() is :wind { return @speak("Nothing. From. You.") }
