@@ -40,6 +40,13 @@ expect_text "That's the cold talking."
   "$PROGRAM" --seed 69 > out
 expect_text "Osk: I told you no such thing."
 
+# He says back a line of 20,000 words as often as he's asked, all through the storm.
+for _ in $(seq 16); do cat line; printf '\nWhat did I say?\nWhat did I say?\n'; done |
+  "$PROGRAM" --seed 69 > out
+expect_text 'Wick: You told me, "fish1 fish2 '
+expect_text 'fish20000."'
+expect_text "The storm clears"
+
 # The message in README.md goes as it's shown there.
 { echo "Tell Pell it wasn't his fault"; seq 10 | sed 's,.*,/shuffle,'; } | "$PROGRAM" --seed 69 > out
 expect_text "Pell: You said, \"it wasn't his fault.\" I have been over it three hundred and six times"
