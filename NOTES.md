@@ -57,16 +57,13 @@
   about, as in "I'm sorry about your egg. Who told you that?"
 - Asked about a rumour that he had straight from you, he says where and when you told him, and
   admits it if it has changed since. With no shuffle since, it was "just now", even in the wind.
-- Asking what you told him goes by the words alone, so any punctuation will do. By rule 7, his own
-  name isn't one of the words.
-- He says back your news as he has it now, so it may be scraps or mended. In the wind he gasps the
-  scraps, and points to you as their source.
+- Asked in the wind what you told him, he gasps the scraps, and points to you as their source.
 - Comfort or a question that he passes on is news. A message isn't, nor is your correction of one.
 - A correction only replaces your news once it has reached him. If you gave it to another father,
   he says back neither version.
 - Asking what you told him counts as a remark and changes the subject, even if he has no news.
 - Hearing your own words said back doesn't make any father less keen to tell you what became of
-  them.
+  them. A version that he has mended counts as hearing the story, as it would if he confided it.
 - A correction is a new thing said, so its trail begins with you. It replaces the old version in
   each penguin that it reaches, and is worn by the wind like anything else.
 - A bare "no" makes him ask for your version, and doesn't count towards the shuffle. If you have

@@ -20,6 +20,7 @@ tells it sooner to someone who has been kind.
 | To | Say something like | Or type |
 |-|-|-|
 | trace a rumour | Who told you that? Who told you about my dog? | `/who`, `/who dog` |
+| hear your latest news back | What did I tell you? Do you remember what I said? | |
 | correct it | No, she's in Leeds. | `/correct WORDS` |
 | comfort him | It wasn't your fault. | `/comfort WORDS` |
 | draw him out | What's wrong? Any news? | |
@@ -38,6 +39,19 @@ Wick, a happy man" keeps a comma, and so loses its "not".
 Comfort stays with the father you gave it to. It's passed on only when it names something after "my"
 or "our", as "I'm sorry, my dog died too" does. He can't tell a possession from an endearment, so
 "my friend" counts as something of yours.
+
+### Asking what you told him
+Ask "What did I tell you?", "What did I say?", "Do you remember what I told you?" or "Do you
+remember what I said?", with or without "just" after "I". Capitals, punctuation and his own name
+make no difference, but one more word does. With `--seed 69`, say "I miss my sister's kitchen", and
+then ask:
+
+    Wick: You told me, "I miss my sister's kitchen."
+
+He says back the latest news that you told him yourself, as the wind has left it, or says that he
+has had none. News is any line that he would pass on as a rumour, including a correction of one. He
+passes over any that he has given up, or that a correction has replaced. You can then ask who told
+him, or correct him.
 
 ### Sending word
 "Tell NAME", "Please tell NAME" or `/tell NAME` gives your neighbour a message for one of the other
@@ -100,6 +114,11 @@ changing the game by a new function that isn't a method.
 - **Asking who told him.** It's proved that when he reads a subject in your question, he only traces
   a rumour or a message in which he finds a word of it. Reading the subject, finding its words in a
   rumour and admitting that your words have changed are only tested.
+- **Asking what you told him.** It's proved that a line that he takes as that question starts no
+  rumour, and that his answering changes no father's memories or kindness. His answer has in it the
+  latest of the rumours that he holds and that you said to him yourself, or else says that there's
+  none. Recognising the question, that he holds your news until it's given up or corrected, that the
+  answer has no other news in it, when he calls it your words and his "just now" are only tested.
 - **Messages.** It's proved that a message is with one father, who was told it, and is never handed
   to you. After each shuffle it goes to the neighbour that the rule gives, or stays if there's none,
   unless the wind has left it no words. Once it's lost or has reached the father that he took you to

@@ -79,6 +79,7 @@ pub type Game {
 const help = [
   "Type anything to say it to the father beside you. An empty line keeps you quiet.",
   "You can ask him what he's heard, what's wrong, or who told him. You can correct him, or comfort him. If he doesn't follow, begin the line with /who, /correct or /comfort.",
+  "Ask \"What did I tell you?\" and he'll say back the latest news that he had from you.",
   "He'll carry a message to another father. Say \"Tell Pell it wasn't his fault\", or type /tell NAME WORDS. The wind may get at it on the way.",
   "/look shows who is where, /shuffle moves on, /quit sleeps out the storm, and /help says this again.",
 ]

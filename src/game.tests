@@ -1701,3 +1701,9 @@ test "however you play, he says back the latest news that he had from you and st
     at += 1
   }
 }
+
+test "the help has the question, as it can be asked" {
+  var game = Game(69)
+  expect text_of(game.reply("/help")).contains("Ask \"What did I tell you?\"")
+  expect speeches(game.reply("What did I tell you?")) == [no_news]
+}
