@@ -98,64 +98,67 @@ sometimes take you the wrong way, and the commands are there for when it matters
   so. "Who said my dog died?" names no subject, so he may answer it with his last rumour.
 
 ## What's proved, and what's tested
-The proofs run from the line that the game is given to the lines that it hands back. Cleaning up
-what you type, guessing what you mean, picking out its telling words and printing are only tested,
-partly by reading back the transcripts of generated games. So is that the game never crashes.
-The proofs cover the game's methods, which are all that main calls. They wouldn't stop main from
-changing the game by a new function that isn't a method.
+The proofs begin once the game has read your line. Cleaning up what you type, guessing what you
+mean, and picking out its telling words (those that can survive the wind, such as "sister" but not
+"my") are only tested. So a rule below about comfort, an insult, a question or a message holds for
+the lines that he takes that way, and REVIEWS.md has plain lines that he takes wrongly.
 
-- **Rumours.** It's proved that each entry in the ledger of tellings traces back, through fathers
-  who stood side by side and in the order of time, to a line that you typed or to a penguin's own
-  slip. A penguin only passes on what he holds, and only holds what he was told. It goes on word
-  for word, or worn, or mended, and any telling word in it that wasn't first said is marked as one
-  that a penguin supplied. When he confides a rumour to you, his line has the ledger's text in it.
-  That no rumour reaches you any other way, that your remarks do get round, and his account of who
-  told him are only tested.
-- **Asking who told him.** It's proved that when he reads a subject in your question, he only traces
-  a rumour or a message in which he finds a word of it. Reading the subject, finding its words in a
-  rumour and admitting that your words have changed are only tested.
-- **Asking what you told him.** It's proved that a line that he takes as that question starts no
-  rumour, and that his answering changes no father's memories or kindness. His answer has in it the
-  latest of the rumours that he holds and that you said to him yourself, or else says that there's
-  none. Recognising the question, that he holds your news until it's given up or corrected, that the
-  answer has no other news in it, when he calls it your words and his "just now" are only tested.
-- **Messages.** It's proved that a message is with one father, who was told it, and is never handed
-  to you. After each shuffle it goes to the neighbour that the rule gives, or stays if there's none,
-  unless the wind has left it no words. Once it's lost or has reached the father that he took you to
-  name, it never moves again. It's proved that a message only comforts that father, and only if it
-  was taken as kind and was never worn. Such a message always leaves him with a kindness, and one
-  that he gains by it is your words as they were sent. It's proved that a line that he takes as a
-  message starts and corrects no rumour, and that no father has a rumour that began as a message.
-  Reading the name, the words and the tone, that it's worn in each spell of wind, relief, what he
-  says of it, correcting it and its part of the ending are only tested.
-- **Small talk.** It's proved that a line that he takes as small talk is never passed on. Nor is one
-  that he takes as a question about his worry or another father, unless he has asked for your
-  version and it doesn't open as a question. Recognising those lines is only tested.
-- **Fair turns.** It's proved that the plan gives everyone, including you, eight turns in the middle
-  and six in the wind, never more than three running, and a place of his own. It's proved that the
-  game puts each penguin through the weather of every turn, and can't end before the last. Unless
-  you sleep you're shown every turn, and one beside a father lasts three remarks or until
-  `/shuffle`, with one line more each time that he asks for your version of a rumour.
-- **Comfort.** It's proved that a father keeps your first line that he takes as comfort, unless a
-  kind message came first. He keeps that kindness whatever happens afterwards, and whenever you come
-  beside him again he quotes it, or in the wind says "You. Were. Kind." It's proved that comfort
-  starts no rumour unless "my" or "our" is among the words that he reads in it. Recognising comfort,
-  that it's kept by him alone, and which comfort with a "my" is passed on are only tested.
-- **Insults.** It's proved that a line that he takes as an insult gives no father a kindness, takes
-  none away, and isn't passed on or carried. Recognising an insult is only tested.
-- **Names.** It's proved that what's kept as your words or your kindness is the line as you typed
-  it, except that a command or a message loses its beginning, and a command with no words comforts
-  him with "There, there." That no more than that is cut off, that your words are quoted rightly in
-  a trail, that his name changes nothing else, and how the other fathers are spoken of, are only
-  tested.
-- **The wind.** It's proved that it spares one word or two, takes one of three, and leaves three of
-  any more. They're the ones that he cares most about, the earlier in a tie, each once and in the
-  order that he heard them. His rumours are all worn in the wind and none is out of it, and each
-  is mended from two memories of his own, with all the kept words still among its telling words.
-  How much he cares for each, and that the sentence really says them, are only tested.
-- **Three words.** It's proved that a penguin in the wind tells another a gasp of three telling
-  words at most. That each is printed as a single word is only tested. What he says to you there is
-  checked on every line, and the game would stop at a fourth word.
+Printing is only tested too, and so is that the game never crashes. The proofs cover the game's
+methods, which are all that main calls. They wouldn't stop main from changing the game by a new
+function that isn't a method.
+
+- **Rumours.** It's proved that every telling traces back, through fathers who stood side by side
+  and in the order of time, to a line that you typed or to a penguin's own slip. A penguin only
+  passes on what he holds, and only holds what he was told. It goes on word for word, or worn, or
+  mended, and any new telling word in it is marked as one that a penguin supplied. When he confides
+  a rumour to you, he says it as he holds it. That no rumour reaches you any other way, that your
+  remarks do get round, and that your corrections replace them are only tested.
+- **Asking who told him.** It's proved that if you name a subject, he only traces a rumour or a
+  message in which he finds a word of it. Finding those words, and all that he then says of who told
+  him and whether it has changed, are only tested.
+- **Asking what you told him.** It's proved that asking starts no rumour, and that his answering
+  changes no father's memories or kindness. His answer has in it the latest rumour that he still
+  holds and had straight from you, or says that there's none. It's only tested that he holds your
+  news until it's given up or corrected, that his answer has no other news in it, and that he's
+  right to call it your words or to say "just now".
+- **Carrying a message.** It's proved that a message is with one father, who was told it, and is
+  never handed to you. After each shuffle its holder hands it to the father beside him, just when
+  that's the one it's for, or one who will meet him sooner. It's only lost if the wind has left it
+  no words. Once it's lost or has arrived, it never moves again. Sending one starts and corrects no
+  rumour, and it never becomes one. It's only tested that a message he agrees to carry does set out,
+  and that it's worn in each spell of wind. So are the relief that it brings, what's said of it,
+  correcting it, and its part of the ending.
+- **Kind messages.** It's proved that a message comforts only the father it's for, and only if it
+  was kind and the wind never wore it. When such a message arrives, he keeps it in the words that
+  you sent, unless he has a kindness already.
+- **Small talk.** It's proved that small talk is never passed on. Nor is a question that names
+  another father, or has a word that's dear to this one, such as "brother" to Osk. The exception is
+  when you give it as your version of a rumour, as in "It was Pell, wasn't it?" That "What's
+  wrong?", "Any news?" and "Who told you?" aren't passed on is only tested.
+- **Fair turns.** It's proved that everyone, including you, has a place of his own, eight turns in
+  the middle, and six in the wind, with never more than three of those six running. Each penguin
+  goes through the weather of every turn, and the storm can't end before the last. Unless you sleep,
+  you're shown every turn. A turn beside a father lasts three remarks or until `/shuffle`, with one
+  line more each time that he asks for your version of a rumour.
+- **Comfort.** It's proved that a father keeps the first comfort that you give him, unless a kind
+  message came first. He keeps that kindness whatever happens afterwards, and whenever you come
+  beside him again he quotes it, or in the wind says "You. Were. Kind." Comfort with no "my" or
+  "our" in it starts no rumour. That he alone keeps it, and which comfort with a "my" is passed on,
+  are only tested.
+- **Insults.** It's proved that an insult gives no father a kindness, takes none away, and isn't
+  passed on or carried.
+- **Your words.** It's proved that what's kept as your words or your kindness is the line as you
+  typed it, except that a command or a message loses its beginning, and a bare `/comfort` is "There,
+  there." It's only tested that no more than that is cut off, that you're quoted rightly in a trail,
+  that his name changes nothing else, and that the other fathers are spoken of by name.
+- **The wind.** It's proved that the wind leaves a rumour all its telling words if it has one or
+  two, two if it has three, and three if it has more. They're the ones that he cares most about, the
+  earlier in a tie, in the order that he heard them. In the wind all his rumours are worn, and out
+  of it none is. He mends each from two memories of his own, and keeps the words that were left. How
+  much he cares for each word, and that the mended sentence really says them, are only tested.
+- **Three words.** It's proved that a penguin in the wind tells another three telling words at most.
+  That each is printed as a single word is only tested. What he says to you there is checked on
+  every line, and the game would stop at a fourth word.
 - **The ending.** It's proved that, whether you stay awake or not, the storm's clearing is followed
   by exactly one murmur from each father, and nobody speaks after that. It's your kindness to him
   or a rumour that he holds, or his own slip if he holds none. Who murmurs which is only tested.
