@@ -55,3 +55,70 @@ README.md or NOTES.md names each of these gaps, but they could hurt a player.
 - After Osk's rumour, "Who said my dog died?" gets the trail of your sister.
 - Say "Tell Pell Wick is sad", and `/shuffle` ten times. Pell quotes "Wick is sad", and then answers
   `/who Wick` with "I told you no such thing."
+
+## 2027-01-07, a second review, at b0bbb9f
+I looked where the first didn't: which rumour a correction lands on, answering his own questions,
+saying a thing twice, what's passed on, and typing in a real terminal. In 3,000 generated games I
+checked the trails, the "you did" times, the quotations and the ending against what was typed, and
+found nothing wrong. The 1,500 of them that never asked "What did I say?" went just as they do at
+12e36b2, apart from the help. I didn't retry the bugs above, and no code has changed since.
+
+Every case is a new game with `--seed 69`. "The sister game" is "I miss my sister's kitchen" and
+then seven `/shuffle`s, so that Osk confides his rumour of the sister. Left alone, it has her in the
+ending. To see the ending, end the input.
+
+### Bugs, worst first
+1. **Correcting a message can start a rumour, and replace an unrelated one.** Say "Tell Pell dinner
+   is on Monday", and `/shuffle` ten times, so that Pell brings it up. Say "No, I meant Tuesday
+   evening", or `/correct Tuesday evening`. By NOTES.md that only sets him right and isn't shown in
+   the ending, as happens with "No, I meant Tuesday". He says "I'll send that round after the other
+   one", Mungo murmurs about Tuesday, and the ending traces it. Pell no longer murmurs the rumour of
+   the moon, which he told you a lap before.
+2. **A line on another subject replaces a rumour that he told you earlier.** It should be a remark,
+   or correct the thing that you're talking about. In each case the sister is gone from the ending.
+   - In the sister game, `/shuffle` five more times, to meet Osk again in the wind. He tells you no
+     rumour there. Say "I got it wrong at work today". He only gasps "Work.", so nothing warns you.
+     "I had a hard time at work today" leaves both in the ending.
+   - In the sister game, ask "What's wrong?", so that he turns to his brother, and say "You're
+     wrong, he's just late". He sends that round as the correction.
+   - In the sister game, say "I have a cat", and then "Sorry, I meant my dog". The cat stays, and
+     the dog replaces the sister.
+3. **Answering "no" to his own question disputes his rumour.** It should just answer him, and leave
+   the rumour alone, as "Yes" does. He says "No? How does it really go, then?", and takes your next
+   line as the correction.
+   - In the sister game, `/shuffle` four more times, and tell Quill "I have a friend". He asks "Were
+     there ever boots?" Say "No", and "Anna moved to Leeds". The sister is gone from the ending. "No
+     boots" replaces her at once.
+   - Say "My dog hates the rain" and "Thanks", and `/shuffle` eight times. Wick leads up to a rumour
+     with "Did you know about this?" Say "No, I didn't know that".
+4. **An objection with no version in it is sent round as the version.** In the sister game, say
+   "I'm sorry, that's wrong", which is NOTES.md's own example. He should ask how it goes, as he does
+   after "That's wrong". He sends those words round in place of the sister, and Mungo murmurs "The
+   experiment has been sorry since the great frost". "No, wait", "No, that's incorrect", "No, that's
+   rubbish" and "I'm afraid that's not true" replace her too. So does "No" and then "Never mind",
+   though by NOTES.md he only stops telling it if you have no version.
+5. **Questions about his worry, and plain greetings, become gossip.** NOTES.md says that neither is
+   passed on. Each of these is murmured to an egg, and traced to you in the ending.
+   - Ask "What's wrong?", and then the natural next question: "Did you drop it?" to Wick, "When did
+     it last knock?" to Pell after two `/shuffle`s, or "What does the band say?" to Quill after
+     three. He shrugs it off, and tells you no more of his worry.
+   - Say "Good afternoon", "Pleased to meet you", or the fathers' own "Hello, neighbour". Mungo
+     murmurs "The afternoon was a stone all along".
+6. **He denies the rumour that he has just told you.** In the sister game, ask "Who told you about
+   that story?" or "Who told you about this gossip?" He should trace it, as he does for "that
+   rumour". He says "I told you no such thing."
+
+### For the owner to decide
+Each of these may be meant, or is a guess that README.md warns of, but could hurt a player.
+- Straight after a rumour, some unrelated lines are taken as corrections, and there's no way to take
+  one back. In the sister game, "My dog is fine", "It was my birthday yesterday", "No worries" and
+  "I hope that's not true" each remove her from the ending.
+- A line said twice is two rumours. Say "My dog hates the rain" twice, `/shuffle` eight times, and
+  ask "What did I say?" After `/correct My cat hates the rain` the ending still has the dog. After
+  "No" and an empty line Wick says "Then I'll stop telling it", and then says the dog back again.
+- You can't correct what you've just said unless he says it back first. "My dog hates the rain" and
+  `/correct My cat hates the rain` sends both round, and he doesn't say that nothing was corrected.
+- A message loses a minus sign. Say "Tell Pell -40 is too cold", and `/shuffle` ten times. Pell
+  calls "40 is too cold" your very words.
+- In a terminal, an arrow key becomes part of the line. Press the left arrow twice in mid-line, and
+  he quotes "[D [D" back to you, and somebody called D goes round the huddle.
